@@ -1,0 +1,19 @@
+# Notes
+
+## Open questions
+- **What follows a disagreement?** The spec doesn't say. Here the rules that granted the request
+  carry on alone, so that every state that either set of rules can reach is examined.
+- **Is a train longer than a section?** Here it isn't, and it moves one section at a time. A fault
+  that needs a train's tail to foul the section behind it won't be found.
+
+## Rules that must always hold
+1. A layout passes only when every reachable state has been examined and none has any trouble.
+   A search that's cut short is called unfinished.
+2. A collision, or a switch that moves under a train, is reported even when both sets of rules
+   allow it.
+3. A move by the old module that doesn't follow connected track is reported, and never trusted.
+4. A request that one set of rules grants and the other refuses is reported.
+5. The sequence that's shown for a trouble is the shortest there is.
+6. Every sequence that's shown replays to the same result.
+7. The new rules never lock two routes that need the same track, and never move a switch that's
+   locked or that they can see a train on.
