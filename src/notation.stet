@@ -1,0 +1,153 @@
+// Reads a layout from its text. README.md describes the notation.
+//
+// This refuses track that couldn't be built, and names that mean nothing. It accepts any route,
+// since finding out whether the routes are safe is the checker's job.
+import ./layout { End, Heading, Layout, Place, Section, SectionId, Train }
+import ./lines { Line, Mistake }
+
+// Lines are read in this order, wherever they stand in the file.
+table Keyword | form: Str {
+  track       | "track SECTION..."
+  switch      | "switch SECTION normal SECTION reverse SECTION"
+  crossing    | "crossing SECTION SECTION"
+  undetected  | "undetected SECTION..."
+  train       | "train NAME at SECTION facing east|west"
+}
+
+// The names of one kind of thing, in the order that they were declared.
+type Names { kind: Text, known: Set<Text> = Set() }
+
+fn Names.declare(edit self, line: Line, name: Str) {
+  if name.chars.any(c => c.is_unsafe_to_print()) {
+    fail line.mistake("a name has a character that can't be printed")
+  }
+
+  if not @known.add(name) { fail line.mistake("there's already a {@kind} named {name}") }
+}
+
+fn Names.find(self, line: Line, name: Str) -> Size {
+  @known.position(name) else fail line.mistake("there's no {@kind} named {name}")
+}
+
+type Draft {
+  layout: Layout = Layout {},
+  sections: Names = Names { kind: "section" },
+  trains: Names = Names { kind: "train" },
+
+  // The forks that have no `switch` line yet, each with the number of the line that made it.
+  bare_forks: Map<SectionId, Int> = Map(),
+}
+
+pub fn parse(text: Str) -> Layout {
+  all_lines = lines.split(text)
+  for line in all_lines {
+    if Keyword.from_name(line.words[0]) is none {
+      keywords = Keyword.all.map(keyword => keyword.name).join(", ")
+      fail line.mistake("a line has to begin with one of: {keywords}")
+    }
+  }
+
+  var draft = Draft {}
+  for keyword in Keyword.all {
+    for line in all_lines {
+      if line.words[0] == keyword.name { draft.add(keyword, line) }
+    }
+  }
+
+  draft.finish()
+}
+
+fn Draft.add(edit self, keyword: Keyword, line: Line) {
+  match line.words {
+    ["track", _, ..] => @add_track(line, line.words[1..])
+    ["switch", name, "normal", normal, "reverse", other] => @add_switch(line, name, normal, other)
+    ["crossing", first, second] => @add_crossing(line, first, second)
+    ["undetected", _, ..] => for name in line.words[1..] {
+      @layout.sections[@sections.find(line, name)].is_detected = false
+    }
+    ["train", name, "at", section, "facing", heading] =>
+      @add_train(line, name, @place(line, section, heading))
+    else => fail line.mistake("expected: {keyword.form}")
+  }
+}
+
+fn Draft.finish(take self) -> Layout {
+  for section, line in @bare_forks {
+    name = @layout.sections[section].name
+    fail Mistake { line, message: "the track forks at {name}, so it needs a switch line" }
+  }
+
+  // An empty file mustn't pass as a safe junction.
+  if @layout.trains.is_empty() { fail Mistake { line: none, message: "there's no train" } }
+  @layout
+}
+
+fn Draft.add_track(edit self, line: Line, names: [Text]) {
+  for name in names {
+    if @sections.known.has(name) { continue }
+    @sections.declare(line, name)
+    @layout.sections.push(Section { name })
+  }
+
+  for at in 1..names.size {
+    west = @sections.find(line, names[at - 1])
+    east = @sections.find(line, names[at])
+    if west == east { fail line.mistake("{names[at]} can't join itself") }
+    @join(line, Place { section: west, heading: :east }, east)
+    @join(line, Place { section: east, heading: :west }, west)
+  }
+}
+
+fn Draft.join(edit self, line: Line, from: Place, next: SectionId) {
+  edit section = @layout.sections[from.section]
+  match section.end(from.heading) {
+    :buffer => section.end(from.heading) = :joint(next)
+    :joint(first) if first == next => {}
+    :fork(first, second) if first == next or second == next => {}
+    :joint(first) if not section.is_switch() => {
+      section.end(from.heading) = :fork(first, next)
+      @bare_forks[from.section] = line.number
+    }
+    else => fail line.mistake("{section.name} forks twice, so split it into two switches")
+  }
+}
+
+fn Draft.add_switch(edit self, line: Line, name: Str, normal_name: Str, reverse_name: Str) {
+  id = @sections.find(line, name)
+  normal = @sections.find(line, normal_name)
+  other = @sections.find(line, reverse_name)
+  edit section = @layout.sections[id]
+  for heading in Heading.all {
+    edit end = section.end(heading)
+    if end != End.fork(normal, other) and end != End.fork(other, normal) { continue }
+    if @bare_forks.swap_remove(id) is none { fail line.mistake("{name} already has a switch line") }
+    end = :fork(normal, other)
+    return
+  }
+
+  fail line.mistake("the track doesn't fork from {name} to {normal_name} and {reverse_name}")
+}
+
+fn Draft.add_crossing(edit self, line: Line, first: Str, second: Str) {
+  if first == second { fail line.mistake("{first} can't cross itself") }
+  @layout.crossings.push((@sections.find(line, first), @sections.find(line, second)))
+}
+
+fn Draft.add_train(edit self, line: Line, name: Str, start: Place) {
+  @trains.declare(line, name)
+  for other in @layout.trains {
+    if @layout.fouls(other.start.section, start.section) {
+      fail line.mistake("train {other.name} is in the way")
+    }
+  }
+
+  @layout.trains.push(Train { name, start })
+}
+
+fn Draft.place(self, line: Line, section: Str, heading: Str) -> Place {
+  Place {
+    section: @sections.find(line, section),
+    heading: Heading.from_name(heading)
+      else fail line.mistake("expected east or west, not {heading}"),
+  }
+}

@@ -1,0 +1,60 @@
+const fork = """
+  track A P B
+  track P C
+  switch P normal C reverse B
+  train 1 at A facing east
+
+  """
+
+// Returns what's wrong with the fork above, once these lines are added as line 5 and on.
+fn mistake_in(added: Str) -> Text {
+  _ = parse(fork + added) catch e { return "{e.line else 0}: {e.message}" }
+  "none"
+}
+
+test "track is joined from west to east, and the switch line says which leg is normal" {
+  expect parse(fork).sections == [
+    Section { name: "A", east: :joint(1) },
+    Section { name: "P", west: :joint(0), east: :fork(3, 2) },
+    Section { name: "B", west: :joint(1) },
+    Section { name: "C", west: :joint(1) },
+  ]
+  expect parse(fork).trains == [Train { name: "1", start: Place { section: 0, heading: :east } }]
+}
+
+test "a line may use a name that a later line declares" {
+  junction = parse("train 1 at B facing west\nundetected B\ncrossing A B\ntrack A\ntrack B")
+  expect junction.sections.map(section => section.is_detected) == [true, false]
+  expect junction.fouls(0, 1) and junction.fouls(1, 0)
+}
+
+test "track may be drawn twice, or in a ring" {
+  expect parse(fork + "track A P C") == parse(fork)
+  expect parse("track A B A\ntrain 1 at A facing east").sections[0]
+    == Section { name: "A", west: :joint(1), east: :joint(1) }
+}
+
+test "track that couldn't be built is refused" {
+  expect mistake_in("track D D") == "5: D can't join itself"
+  expect mistake_in("track P D") == "5: P forks twice, so split it into two switches"
+  expect mistake_in("track D P") == "5: P forks twice, so split it into two switches"
+  expect mistake_in("track A D") == "5: the track forks at A, so it needs a switch line"
+  expect mistake_in("switch P normal B reverse C") == "5: P already has a switch line"
+  expect mistake_in("switch P normal A reverse B") == "5: the track doesn't fork from P to A and B"
+  expect mistake_in("crossing B B") == "5: B can't cross itself"
+}
+
+test "trains need names and places of their own" {
+  expect mistake_in("train 1 at B facing west") == "5: there's already a train named 1"
+  expect mistake_in("train 2 at A facing west") == "5: train 1 is in the way"
+  expect mistake_in("train 2 at D facing west\ntrack D\ncrossing D A") == "5: train 1 is in the way"
+  expect mistake_in("train 2 at D facing west") == "5: there's no section named D"
+  expect mistake_in("train 2 at B facing up") == "5: expected east or west, not up"
+  expect parse("track A B") fails Mistake { line: none, message: "there's no train" }
+}
+
+test "a line that can't be read is refused" {
+  expect mistake_in("\ncrossing B") == "6: expected: crossing SECTION SECTION"
+  expect mistake_in("trak B D").starts_with("5: a line has to begin with one of: track, switch")
+  expect mistake_in("track B \x1b[2J") == "5: a name has a character that can't be printed"
+}
