@@ -2,7 +2,8 @@
 //
 // This refuses track that couldn't be built, and names that mean nothing. It accepts any route,
 // since finding out whether the routes are safe is the checker's job.
-import ./layout { End, Heading, Layout, Place, Section, SectionId, Train }
+import ./layout { End, Heading, Layout, Place, Position, Route, Section, SectionId }
+import ./layout { Setting, Signal, Train }
 import ./lines { Line, Mistake }
 
 // Lines are read in this order, wherever they stand in the file.
@@ -11,6 +12,9 @@ table Keyword | form: Str {
   switch      | "switch SECTION normal SECTION reverse SECTION"
   crossing    | "crossing SECTION SECTION"
   undetected  | "undetected SECTION..."
+  signal      | "signal NAME at SECTION facing east|west"
+  route       | "route NAME from SIGNAL over SECTION... [SWITCH=normal|reverse]..."
+  conflict    | "conflict ROUTE with ROUTE..."
   train       | "train NAME at SECTION facing east|west"
 }
 
@@ -20,6 +24,10 @@ type Names { kind: Text, known: Set<Text> = Set() }
 fn Names.declare(edit self, line: Line, name: Str) {
   if name.chars.any(c => c.is_unsafe_to_print()) {
     fail line.mistake("a name has a character that can't be printed")
+  }
+
+  if name.has('=') {
+    fail line.mistake("a name can't have = in it, as {name} does")
   }
 
   if not @known.add(name) { fail line.mistake("there's already a {@kind} named {name}") }
@@ -32,6 +40,8 @@ fn Names.find(self, line: Line, name: Str) -> Size {
 type Draft {
   layout: Layout = Layout {},
   sections: Names = Names { kind: "section" },
+  signals: Names = Names { kind: "signal" },
+  routes: Names = Names { kind: "route" },
   trains: Names = Names { kind: "train" },
 
   // The forks that have no `switch` line yet, each with the number of the line that made it.
@@ -65,6 +75,11 @@ fn Draft.add(edit self, keyword: Keyword, line: Line) {
     ["undetected", _, ..] => for name in line.words[1..] {
       @layout.sections[@sections.find(line, name)].is_detected = false
     }
+    ["signal", name, "at", section, "facing", heading] =>
+      @add_signal(line, name, @place(line, section, heading))
+    ["route", name, "from", signal, "over", _, ..] =>
+      @add_route(line, name, signal, line.words[5..])
+    ["conflict", name, "with", _, ..] => @add_conflicts(line, name, line.words[3..])
     ["train", name, "at", section, "facing", heading] =>
       @add_train(line, name, @place(line, section, heading))
     else => fail line.mistake("expected: {keyword.form}")
@@ -131,6 +146,60 @@ fn Draft.add_switch(edit self, line: Line, name: Str, normal_name: Str, reverse_
 fn Draft.add_crossing(edit self, line: Line, first: Str, second: Str) {
   if first == second { fail line.mistake("{first} can't cross itself") }
   @layout.crossings.push((@sections.find(line, first), @sections.find(line, second)))
+}
+
+fn Draft.add_signal(edit self, line: Line, name: Str, place: Place) {
+  @signals.declare(line, name)
+  if @layout.signals.first_where(signal => signal.place == place) is some(other) {
+    fail line.mistake("signal {other.name} already stands there")
+  }
+
+  @layout.signals.push(Signal { name, place })
+}
+
+fn Draft.add_route(edit self, line: Line, name: Str, signal: Str, parts: [Text]) {
+  @routes.declare(line, name)
+  var route = Route {
+    name,
+    signal: @layout.signals[@signals.find(line, signal)].place,
+    sections: [],
+  }
+
+  for part in parts {
+    (section_name, position_name) = part.cut('=')
+    section = @sections.find(line, section_name)
+    if position_name is some(word) {
+      if route.settings.any(setting => setting.switch == section) {
+        fail line.mistake("the route sets {section_name} twice")
+      }
+
+      route.settings.push(@setting(line, section, word))
+    } else {
+      if route.sections.has(section) { fail line.mistake("the route lists {section_name} twice") }
+      route.sections.push(section)
+    }
+  }
+
+  if route.sections.is_empty() { fail line.mistake("the route needs a section to end in") }
+  @layout.routes.push(route)
+}
+
+fn Draft.setting(self, line: Line, switch: SectionId, word: Str) -> Setting {
+  section = @layout.sections[switch]
+  if not section.is_switch() { fail line.mistake("{section.name} isn't a switch") }
+  position = Position.from_name(word)
+    else fail line.mistake("expected normal or reverse after {section.name}=")
+  Setting { switch, position }
+}
+
+// A conflict works both ways, so it only has to be written once.
+fn Draft.add_conflicts(edit self, line: Line, name: Str, others: [Text]) {
+  route = @routes.find(line, name)
+  for other_name in others {
+    other = @routes.find(line, other_name)
+    @layout.routes[route].conflicts.push_unique(other)
+    @layout.routes[other].conflicts.push_unique(route)
+  }
 }
 
 fn Draft.add_train(edit self, line: Line, name: Str, start: Place) {

@@ -58,3 +58,36 @@ test "a line that can't be read is refused" {
   expect mistake_in("trak B D").starts_with("5: a line has to begin with one of: track, switch")
   expect mistake_in("track B \x1b[2J") == "5: a name has a character that can't be printed"
 }
+
+const signal = "signal S at A facing east\n"
+
+test "a route has its signal's place, and a conflict works both ways" {
+  junction = parse(
+    fork + signal + """
+      route AB from S over P B P=reverse
+      route AC from S over P C
+      conflict AB with AC
+      """
+  )
+  place = Place { section: 0, heading: :east }
+  settings: List<Setting> = [Setting { switch: 1, position: :reverse }]
+  expect junction.signals == [Signal { name: "S", place }]
+  expect junction.routes == [
+    Route { name: "AB", signal: place, sections: [1, 2], settings, conflicts: [1] },
+    Route { name: "AC", signal: place, sections: [1, 3], conflicts: [0] },
+  ]
+}
+
+test "a signal or a route that makes no sense is refused" {
+  expect mistake_in(signal + "signal T at A facing east") == "6: signal S already stands there"
+  expect mistake_in("route R from S over P") == "5: there's no signal named S"
+  expect mistake_in("conflict R with Q") == "5: there's no route named R"
+  expect mistake_in("track B D=E") == "5: a name can't have = in it, as D=E does"
+
+  route = signal + "route R from S over "
+  expect mistake_in(route + "P P") == "6: the route lists P twice"
+  expect mistake_in(route + "P P=normal P=reverse") == "6: the route sets P twice"
+  expect mistake_in(route + "P=normal") == "6: the route needs a section to end in"
+  expect mistake_in(route + "P B=normal") == "6: B isn't a switch"
+  expect mistake_in(route + "P P=left") == "6: expected normal or reverse after P="
+}
