@@ -1,5 +1,5 @@
 // The sample junctions, for every module's tests.
-import ./layout { Layout }
+import ./layout { Heading, Layout, Place, RouteId, SectionId }
 import ./notation
 
 const files = embed "../samples/"
@@ -10,7 +10,20 @@ pub fn text(name: Str) -> Text {
   contents.utf8() else panic("a sample is text")
 }
 
-pub fn junction(name: Str) -> Layout { notation.parse(text(name)) }
+pub fn load(name: Str) -> Layout { notation.parse(text(name)) }
+
+// These let a test speak of a junction by its names.
+pub fn section(junction: Layout, name: Str) -> SectionId {
+  junction.sections.find_where(it => it.name == name) else panic("no such section")
+}
+
+pub fn route(junction: Layout, name: Str) -> RouteId {
+  junction.routes.find_where(it => it.name == name) else panic("no such route")
+}
+
+pub fn place(junction: Layout, name: Str, heading: Heading) -> Place {
+  Place { section: section(junction, name), heading }
+}
 
 // Changes one byte of a sample, or cuts it off there.
 test "a damaged layout is read or refused, with no panic" (position: u16, new_byte: u8?) {
