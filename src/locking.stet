@@ -1,0 +1,148 @@
+// The new route-locking rules. They have no table of conflicts, and work out from each route's
+// sections and switches which others it locks out.
+import ./layout { Layout, Place, Position, Route, RouteId, SectionId }
+import ./request { Request }
+
+// A route is `cleared` while its signal shows proceed, and `in_use` once a train has passed that.
+pub type Stage = idle | cleared | in_use
+
+pub type Locks { pub readonly stages: List<Stage> }
+
+// What the rules can see: how the switches lie, and which sections have a detected train.
+pub data Panel { positions: [Position], occupied: [SectionId] }
+
+pub fn Locks.new(junction: Layout) -> Locks {
+  claim result.is_safe(junction)
+
+  Locks { stages: List.filled(junction.routes.size, Stage.idle) }
+}
+
+// No two locked routes share a section, cross each other or want a switch both ways.
+pub spec fn Locks.is_safe(self, junction: Layout) -> Bool {
+  @stages.size == junction.routes.size and every a in 0..@stages.size {
+    every b in 0..@stages.size {
+      if a != b and @stages[a] != :idle and @stages[b] != :idle {
+        are_apart(junction, junction.routes[a], junction.routes[b])
+      }
+    }
+  }
+}
+
+pub spec fn are_apart(junction: Layout, a: Route, b: Route) -> Bool {
+  (every mine in a.sections {
+    every theirs in b.sections { not junction.fouls(mine, theirs) }
+  })
+    and every mine in a.settings {
+      every theirs in b.settings {
+        mine.switch != theirs.switch or mine.position == theirs.position
+      }
+    }
+}
+
+pub spec fn Locks.is_free(self, junction: Layout, panel: Panel, switch: SectionId) -> Bool {
+  not panel.occupied.has(switch) and every id, stage in @stages {
+    stage == :idle or every setting in junction.routes[id].settings { setting.switch != switch }
+  }
+}
+
+// Returns the locks after a request that's granted, or none if it's refused.
+pub fn Locks.decide(self, junction: Layout, panel: Panel, request: Request) -> Locks? {
+  claim if @is_safe(junction) and result is some(after) { after.is_safe(junction) }
+
+  // A route is never set into a train that the rules can see.
+  claim if result is not none and request is :set(id) {
+    every section in junction.routes[id].sections {
+      every other in panel.occupied { not junction.fouls(section, other) }
+    }
+  }
+
+  // A switch is never moved while it's locked or a train is seen on it.
+  claim if result is not none and request is :throw(switch) { @is_free(junction, panel, switch) }
+  claim if result is not none and request is :set(id) {
+    every setting in junction.routes[id].settings {
+      panel.positions[setting.switch] == setting.position
+        or @is_free(junction, panel, setting.switch)
+    }
+  }
+
+  match request {
+    :set(route) => if @may_set(junction, panel, route) {
+      @with_stage(route, :cleared)
+    } else {
+      none
+    }
+    :cancel(route) => if @stages[route] == :cleared { @with_stage(route, :idle) } else { none }
+    :throw(switch) => if @may_throw(junction, panel, switch) { self } else { none }
+    :proceed(from, to) => @pass_train(junction, from, to)
+  }
+}
+
+fn Locks.with_stage(self, route: RouteId, stage: Stage) -> Locks {
+  var stages = @stages
+  stages[route] = stage
+  Locks { stages }
+}
+
+fn Locks.may_set(self, junction: Layout, panel: Panel, id: RouteId) -> Bool {
+  route = junction.routes[id]
+  for other, stage in @stages {
+    if stage != :idle and (other == id or clash(junction, route, junction.routes[other])) {
+      return false
+    }
+  }
+
+  is_clear =
+    route.sections.all(section => not panel.occupied.any(other => junction.fouls(section, other)))
+  is_clear
+    and route.settings.all(
+      setting => panel.positions[setting.switch] == setting.position
+        or @may_throw(junction, panel, setting.switch)
+    )
+}
+
+fn clash(junction: Layout, a: Route, b: Route) -> Bool {
+  a.signal == b.signal
+    or a.sections.any(mine => b.sections.any(theirs => junction.fouls(mine, theirs)))
+    or a.settings.any(
+      mine => b.settings.any(
+        theirs => mine.switch == theirs.switch and mine.position != theirs.position
+      )
+    )
+}
+
+fn Locks.may_throw(self, junction: Layout, panel: Panel, switch: SectionId) -> Bool {
+  for route, stage in @stages {
+    if stage != :idle and junction.routes[route].settings.any(setting => setting.switch == switch) {
+      return false
+    }
+  }
+
+  not panel.occupied.has(switch)
+}
+
+// A train that passes a signal uses up its route, and releases it on entering its last section.
+fn Locks.pass_train(self, junction: Layout, from: Place, to: SectionId) -> Locks? {
+  claim if result is some(after) {
+    after.stages.size == @stages.size
+      and every id, stage in @stages { stage != :idle or after.stages[id] == :idle }
+  }
+
+  var stages = @stages
+  if junction.signals.any(signal => signal.place == from) {
+    stages[try @cleared_route(junction, from)] = :in_use
+  }
+
+  for id, route in junction.routes {
+    if stages[id] == :in_use and route.sections.last() == to { stages[id] = :idle }
+  }
+
+  Locks { stages }
+}
+
+fn Locks.cleared_route(self, junction: Layout, signal: Place) -> RouteId? {
+  for id, stage in @stages {
+    if stage == :cleared and junction.routes[id].signal == signal { return id }
+  }
+
+  none
+}
