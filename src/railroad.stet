@@ -1,0 +1,157 @@
+// Plays one event on a junction under both sets of rules. The old module says where a train goes,
+// each set of rules gives its verdict, and whatever is granted is looked over for dangers.
+import ./layout { Layout, Place, Position, RouteId, SectionId, TrainId }
+import ./locking { Locks, Panel }
+import ./old_module { Relays, Yard }
+import ./request { Request }
+import ./safety { Danger, Scene }
+
+pub type Event = set(RouteId) | cancel(RouteId) | throw(SectionId) | move(TrainId)
+
+// Both sets of rules are in charge until they disagree. Then the set that granted the request
+// carries on alone. A refusal changes nothing, so the other set carries on from the state before.
+pub type Rules = both | old_only | new_only
+
+// Each set of rules has its own locks, which are none once it's no longer in charge.
+pub data State { scene: Scene, relays: Relays?, locks: Locks? }
+
+// What follows from an event that was granted.
+pub data Step { after: State, dangers: List<Danger>, disagreement: Request? }
+
+pub type Railroad { pub readonly junction: Layout, yard: Yard }
+
+pub fn Event.mover(self) -> TrainId? {
+  if self is :move(train) { train } else { none }
+}
+
+pub fn State.rules(self) -> Rules {
+  if @locks is none { :old_only } else if @relays is none { :new_only } else { :both }
+}
+
+pub fn Railroad.new(take junction: Layout) -> Railroad {
+  yard = Yard.open(junction)
+  Railroad { junction, yard }
+}
+
+// At the start every switch is normal, and no route is set.
+pub fn Railroad.start(self) -> State {
+  scene = Scene {
+    trains: @junction.trains.map(train => train.start),
+    positions: List.filled(@junction.sections.size, Position.normal),
+  }
+
+  State { scene, relays: @yard.idle_relays(), locks: Locks(@junction) }
+}
+
+// Returns everything that a signaler or a driver could ask for.
+pub fn all_events(junction: Layout) -> List<Event> {
+  claim every route in 0..junction.routes.size {
+    result.has(:set(route)) and result.has(:cancel(route))
+  }
+
+  claim every train in 0..junction.trains.size { result.has(:move(train)) }
+  claim every id, section in junction.sections {
+    if section.is_switch() { result.has(:throw(id)) }
+  }
+
+  var events = List<Event>()
+  for route in 0..junction.routes.size { events.push(:set(route)) }
+  for train in 0..junction.trains.size { events.push(:move(train)) }
+  for id, section in junction.sections {
+    if section.is_switch() { events.push(:throw(id)) }
+  }
+
+  for route in 0..junction.routes.size { events.push(:cancel(route)) }
+  events
+}
+
+// Tries each event by itself from the same state. An event that nobody grants gives none.
+pub fn Railroad.play(self, state: State, events: [Event]) -> List<Step?> {
+  claim result.size == events.size
+  claim every at, step in result {
+    if step is some(taken) {
+      taken.dangers.is_empty()
+        == safety.is_harmless(@junction, state.scene, taken.after.scene, events[at].mover())
+    }
+  }
+
+  scene = state.scene
+  occupied =
+    scene.trains.map(train => train.section).filter(id => @junction.sections[id].is_detected)
+  destinations = scene.trains.map(train => @yard.advance(train, scene.positions))
+  requests = events.map(event => request_for(event, scene, destinations))
+  var old_answers = if state.relays is some(relays) {
+    @yard.decide(relays, occupied, requests)
+  } else {
+    List<Relays?>.filled(events.size, none)
+  }
+
+  panel = Panel { positions: scene.positions, occupied }
+  var steps = List<Step?>()
+  for at, event in events {
+    answers = Answers {
+      request: requests[at],
+      relays: old_answers[at].take(),
+      locks: state.locks?.decide(@junction, panel, requests[at]),
+    }
+
+    steps.push(carry_out(@junction, state, event, destinations, answers))
+  }
+
+  steps
+}
+
+fn request_for(event: Event, scene: Scene, destinations: [Place]) -> Request {
+  match event {
+    :set(route) => :set(route)
+    :cancel(route) => :cancel(route)
+    :throw(switch) => :throw(switch)
+    :move(train) => :proceed(scene.trains[train], destinations[train].section)
+  }
+}
+
+// The old and the new rules' locks after a request, or none from a set that didn't grant it.
+data Answers { request: Request, relays: Relays?, locks: Locks? }
+
+fn carry_out(
+  junction: Layout,
+  before: State,
+  event: Event,
+  destinations: [Place],
+  take answers: Answers,
+) -> Step? {
+  spec old_grants = (old answers).relays is not none
+  spec new_grants = (old answers).locks is not none
+  claim (result is not none) == (old_grants or new_grants)
+  claim if result is some(step) {
+    (step.disagreement is not none) == (before.rules() == :both and old_grants != new_grants)
+  }
+
+  // A danger is reported whoever allowed it.
+  claim if result is some(step) {
+    step.dangers.is_empty()
+      == safety.is_harmless(junction, before.scene, step.after.scene, event.mover())
+  }
+
+  Answers { request, relays, locks } = take answers
+  if relays is none and locks is none { return none }
+  after = State { scene: scene_after(junction, before.scene, event, destinations), relays, locks }
+  Step {
+    dangers: safety.dangers(junction, before.scene, after.scene, event.mover()),
+    disagreement: if before.rules() == :both and after.rules() != :both { request } else { none },
+    after,
+  }
+}
+
+fn scene_after(junction: Layout, take scene: Scene, event: Event, destinations: [Place]) -> Scene {
+  match event {
+    :set(route) => for setting in junction.routes[route].settings {
+      scene.positions[setting.switch] = setting.position
+    }
+    :cancel(_) => {}
+    :throw(switch) => scene.positions[switch] = scene.positions[switch].opposite()
+    :move(train) => scene.trains[train] = destinations[train]
+  }
+
+  scene
+}
