@@ -18,6 +18,11 @@ pub data State { scene: Scene, relays: Relays?, locks: Locks? }
 // What follows from an event that was granted.
 pub data Step { after: State, dangers: List<Danger>, disagreement: Request? }
 
+pub type Problem = danger(Danger) | disagreement(Request)
+
+// `rules` are those that granted every event up to and including the one that caused the problem.
+pub data Trouble { problem: Problem, rules: Rules }
+
 pub type Railroad { pub readonly junction: Layout, yard: Yard }
 
 pub fn Event.mover(self) -> TrainId? {
@@ -26,6 +31,18 @@ pub fn Event.mover(self) -> TrainId? {
 
 pub fn State.rules(self) -> Rules {
   if @locks is none { :old_only } else if @relays is none { :new_only } else { :both }
+}
+
+pub fn Step.troubles(self) -> List<Trouble> {
+  claim result.is_empty() == (@dangers.is_empty() and @disagreement is none)
+
+  rules = @after.rules()
+  var found = @dangers.map(danger => Trouble { problem: :danger(danger), rules })
+  if @disagreement is some(request) {
+    found.push(Trouble { problem: :disagreement(request), rules })
+  }
+
+  found
 }
 
 pub fn Railroad.new(take junction: Layout) -> Railroad {

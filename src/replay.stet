@@ -1,0 +1,50 @@
+// Reads a list of events, and plays it from the start.
+import ./layout { Layout }
+import ./lines { Line }
+import ./railroad { Event, Railroad, Step, Trouble }
+import ./safety { Scene }
+
+// One event as it was played. It has no step if it was refused.
+pub data Turn { event: Event, before: Scene, step: Step? }
+
+pub fn Turn.troubles(self) -> List<Trouble> { @step?.troubles() else [] }
+
+// Stops after a danger, since nobody can say where the trains are after that.
+pub fn play(railroad: Railroad, events: [Event]) -> List<Turn> {
+  var state = railroad.start(), turns = List<Turn>()
+  for event in events {
+    outcome = railroad.play(state, [event])[0]
+    turns.push(Turn { event, before: state.scene, step: outcome })
+    step = outcome else continue
+    if not step.dangers.is_empty() { break }
+    state = step.after
+  }
+
+  turns
+}
+
+// Writes an event as `parse` reads it.
+pub fn spell(junction: Layout, event: Event) -> Text {
+  match event {
+    :set(route) => "set {junction.routes[route].name}"
+    :cancel(route) => "cancel {junction.routes[route].name}"
+    :throw(switch) => "throw {junction.sections[switch].name}"
+    :move(train) => "move {junction.trains[train].name}"
+  }
+}
+
+// Reads an event from each line. It may follow a number such as "3.", as it does in a report.
+pub fn parse(junction: Layout, text: Str) -> List<Event> {
+  known = Map.of(railroad.all_events(junction), event => (spell(junction, event), event))
+  lines.split(text).map(line => {
+    words = without_number(line).join(" ")
+    known.get(words) else fail line.mistake(
+      "expected set ROUTE, cancel ROUTE, throw SWITCH or move TRAIN from this layout, not {words}"
+    )
+  })
+}
+
+fn without_number(line: Line) -> [Text] {
+  has_number = line.words.size > 1 and line.words[0].strip_suffix(".")?.to_u64() is not none
+  line.words[Int(has_number)..]
+}

@@ -1,0 +1,29 @@
+import ./lines { Mistake }
+import ./notation
+import ./samples
+
+test "every event reads back as it's written" {
+  junction = samples.load("passing-loop")
+  events = railroad.all_events(junction)
+  expect events.size == 8 + 2 + 2 + 8
+  expect parse(junction, events.map(event => spell(junction, event)).join("\n")) == events
+  expect parse(junction, "\n  12. move   Blue  # East to P2\n") == [:move(1)]
+}
+
+test "an event that the layout doesn't have is refused" {
+  junction = samples.load("passing-loop")
+  wrong = each("throw Main", "move Green", "set", "1.", "move Red Blue", "x. move Red")
+  expect parse(junction, "move Red\n{wrong}") fails Mistake { line: 2, .. }
+}
+
+test "a replay goes on after a refusal, and stops at a danger" {
+  junction = notation.parse("""
+    track A B C
+    signal S at C facing west
+    train 1 at A facing east
+    train 2 at C facing west
+    """)
+  turns = play(Railroad(junction), [:move(1), :move(0), :move(0), :move(0)])
+  expect turns.map(turn => turn.step is not none) == [false, true, true]
+  expect turns.map(turn => turn.troubles().size) == [0, 0, 1]
+}
