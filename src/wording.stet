@@ -1,0 +1,147 @@
+// Retells events and their troubles in the layout's own names.
+import unicode
+import ./layout { Layout, Place, SectionId }
+import ./railroad { Rules, Trouble }
+import ./replay { Turn }
+import ./request { Request }
+import ./safety { Danger, Scene }
+
+// `unplayed` is the number of events that came after a danger.
+pub fn replay_report(junction: Layout, turns: [Turn], unplayed: Int) -> List<Text> {
+  var report = List<Text>()
+  for at, line in turn_lines(junction, turns) {
+    report.push(line)
+    for trouble in turns[at].troubles() { report.push(headline(junction, turns[at], trouble)) }
+  }
+
+  if report.size == turns.size {
+    report.push("No trouble in {turns.size.with_noun("event", "events")}.")
+  }
+
+  if unplayed > 0 {
+    report.push("Stopped at the danger, with {unplayed.with_noun("event", "events")} left.")
+  }
+
+  report
+}
+
+// Returns a line for each turn. Its remarks are a comment, so the lines can be replayed as they
+// are.
+fn turn_lines(junction: Layout, turns: [Turn]) -> List<Text> {
+  events = turns.map(turn => replay.spell(junction, turn.event))
+  width = events.map(event => unicode.display_width(event)).max() else 0
+  List.filled_by(turns.size, at => {
+    number = "{at + 1}.".pad_start(4)
+    padding = " ".repeat(width - unicode.display_width(events[at]))
+    "{number} {events[at]}{padding}  # {remarks(junction, turns[at])}"
+  })
+}
+
+fn remarks(junction: Layout, turn: Turn) -> Text {
+  step = turn.step else return "refused"
+  var parts = List<Text>()
+  match turn.event {
+    :set(route) =>
+      parts.push("signal {signal_name(junction, junction.routes[route].signal)} clears")
+    :cancel(_) => parts.push("the route is released")
+    :throw(_) => {}
+    :move(train) =>
+      parts.push(journey(junction, turn.before.trains[train], step.after.scene.trains[train]))
+  }
+
+  for id, position in step.after.scene.positions {
+    if position != turn.before.positions[id] {
+      parts.push("{section_name(junction, id)} moves to {position.name}")
+    }
+  }
+
+  if step.disagreement is not none { parts.push("granted by {rules_name(step.after.rules())}") }
+  parts.join(", ")
+}
+
+fn journey(junction: Layout, from: Place, to: Place) -> Text {
+  start = section_name(junction, from.section)
+  if from.section == to.section and from.heading != to.heading { return "turns round in {start}" }
+  "from {start} to {section_name(junction, to.section)}"
+}
+
+// Says in one line what went wrong in a turn that has this trouble.
+fn headline(junction: Layout, turn: Turn, trouble: Trouble) -> Text {
+  match trouble.problem {
+    :danger(danger) => {
+      step = turn.step else panic("a refused event has no trouble")
+      "DANGER under {rules_name(trouble.rules)}: {danger_text(junction, turn.before, step.after.scene, danger)}"
+    }
+    :disagreement(request) => {
+      (granting, refusing) = if trouble.rules == :old_only {
+        ("old", "new")
+      } else {
+        ("new", "old")
+      }
+
+      "DISAGREEMENT: the {granting} rules grant {request_text(junction, request)}, and the {refusing} rules refuse"
+    }
+  }
+}
+
+fn danger_text(junction: Layout, before: Scene, after: Scene, danger: Danger) -> Text {
+  match danger {
+    :collision(a, b) => {
+      place = if a == b {
+        "in {section_name(junction, a)}"
+      } else {
+        "where {section_name(junction, a)} crosses {section_name(junction, b)}"
+      }
+
+      "{trains_in(junction, after, [a, b])} collide {place}"
+    }
+    :switch_under_train(id) =>
+      "switch {section_name(junction, id)} moves under {trains_in(junction, before, [id])}"
+    :off_track(from, to) => off_track_text(junction, before, from, to)
+  }
+}
+
+fn off_track_text(junction: Layout, before: Scene, from: Place, to: Place) -> Text {
+  train = trains_in(junction, before, [from.section])
+  (start, end) = (section_name(junction, from.section), section_name(junction, to.section))
+  if junction.ahead(from, before.positions) == to.section and from.heading == to.heading {
+    return "{train} runs from {start} through switch {end}, which lies {before.positions[to.section].name} against it"
+  }
+
+  "the old module moves {train} from {start} facing {from.heading.name} to {end} facing {to.heading.name}, which doesn't follow the track"
+}
+
+fn request_text(junction: Layout, request: Request) -> Text {
+  match request {
+    :set(route) => "route {junction.routes[route].name}"
+    :cancel(route) => "the canceling of route {junction.routes[route].name}"
+    :throw(switch) => "a throw of switch {section_name(junction, switch)}"
+    :proceed(from, to) =>
+      "a move from {section_name(junction, from.section)} to {section_name(junction, to)}"
+  }
+}
+
+table rules_name(rules: Rules) -> Str {
+  :both     => "both sets of rules"
+  :old_only => "the old rules only"
+  :new_only => "the new rules only"
+}
+
+fn trains_in(junction: Layout, scene: Scene, sections: [SectionId]) -> Text {
+  var names = List<Text>()
+  for train, place in scene.trains {
+    if sections.has(place.section) { names.push(junction.trains[train].name) }
+  }
+
+  "{if names.size == 1 { "train" } else { "trains" }} {names.join(" and ")}"
+}
+
+// The old module may send a train to a section that doesn't exist.
+fn section_name(junction: Layout, id: SectionId) -> Text {
+  junction.sections.get(id)?.name else "unknown section {id}"
+}
+
+fn signal_name(junction: Layout, place: Place) -> Str {
+  signal = junction.signals.first_where(it => it.place == place) else panic("a route has a signal")
+  signal.name
+}
