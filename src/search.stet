@@ -75,6 +75,13 @@ pub fn Search.record(edit self, take successors: List<S?>) {
   claim @examined == old @examined + 1 and @edges[..old @examined] == old @edges
   claim @states.size >= old @states.size
   claim every id in 0..old @states.size { @states.key_at(id) == (old @states).key_at(id) }
+  claim every state: S {
+    if (old @states).has(state) { @states.has(state) }
+  }
+
+  claim every successor in old successors {
+    if successor is some(state) { @states.has(state) }
+  }
 
   // The edges say just what the caller said.
   claim @edges[old @examined].size == (old successors).size

@@ -1,0 +1,143 @@
+// Explores every state that a junction can reach, and finds the shortest way to each trouble.
+import tasks
+import ./railroad { all_events, Event, Railroad, State, Step, Trouble }
+import ./replay { Turn }
+import ./search { Search }
+
+// A trouble, and the replay whose last turn causes it.
+pub data Finding { trouble: Trouble, turns: List<Turn> }
+
+pub data Survey {
+  findings: List<Finding>,  // The shortest come first.
+  examined: Size,
+  unexamined: Size,  // These states were found, but the search was cut short before their turn.
+}
+
+pub type Verdict = passed | failed | unfinished
+
+// The old module gave one answer in the search, and another in the replay.
+pub data DidNotReplay { events: List<Event> }
+
+pub fn Survey.verdict(self) -> Verdict {
+  claim (result == :passed) == (@findings.is_empty() and @unexamined == 0)
+  claim (result == :failed) == (not @findings.is_empty())
+
+  if not @findings.is_empty() { :failed } else if @unexamined > 0 { :unfinished } else { :passed }
+}
+
+// Stops early after examining `max_states`, or if its task is canceled.
+pub fn survey(railroad: Railroad, max_states: Size? = none) -> Survey {
+  claim if succeeds and result.verdict() == :passed {
+    any explore(_, tried, _) returned found {
+      tried == all_events(railroad.junction)
+        and found.search.is_finished()
+        and found.sightings.is_empty()
+    }
+  }
+
+  events = all_events(railroad.junction)
+  found = explore(railroad, events, max_states)
+  var findings = List<Finding>()
+  for trouble, sighting in found.sightings {
+    choices = found.search.path_to(sighting.from) + [sighting.choice]
+    findings.push(confirm(railroad, trouble, choices.map(choice => events[choice]), sighting.step))
+  }
+
+  examined = found.search.examined
+  Survey { findings, examined, unexamined: found.search.links.size - examined }
+}
+
+// Where a trouble was first seen: in which state, after which of the events, and in what step.
+data Sighting { from: Size, choice: Size, step: Step }
+
+data Exploration { search: Search<State>, sightings: Map<Trouble, Sighting> }
+
+fn explore(railroad: Railroad, events: [Event], max_states: Size?) -> Exploration {
+  claim any Railroad.start(_) returned start { result.search.states.key_at(0) == start }
+
+  // Each state that counts as examined had every event played in it.
+  claim every id in 0..result.search.examined {
+    any Railroad.play(_, state, played) returned _ {
+      state == result.search.states.key_at(id) and played == events
+    }
+  }
+
+  // No trouble goes unnoticed, and no safe step leads to a state that the search doesn't have.
+  claim if result.sightings.is_empty() {
+    every Railroad.play(_, _, _) returned steps { are_untroubled(steps) }
+  }
+
+  claim every Railroad.play(_, _, _) returned steps { lead_within(steps, result.search.states) }
+
+  var search = Search.new(railroad.start()), sightings = Map<Trouble, Sighting>()
+  while not search.is_finished() and max_states != search.examined and tasks.yield_now() {
+    invariant if sightings.is_empty() {
+      every Railroad.play(_, _, _) returned played { are_untroubled(played) }
+    }
+
+    invariant every Railroad.play(_, _, _) returned played { lead_within(played, search.states) }
+
+    steps = railroad.play(search.next(), events)
+    note_troubles(edit sightings, search.examined, steps)
+    search.record(successors(steps))
+  }
+
+  Exploration { search, sightings }
+}
+
+spec fn are_untroubled(steps: [Step?]) -> Bool {
+  every step in steps {
+    if step is some(it) { it.dangers.is_empty() and it.disagreement is none }
+  }
+}
+
+spec fn lead_within(steps: [Step?], states: Set<State>) -> Bool {
+  every step in steps {
+    if step is some(it) and it.dangers.is_empty() { states.has(it.after) }
+  }
+}
+
+// States are examined nearest first, so a trouble's first sighting is by a shortest sequence. One
+// that both sets of rules have allowed isn't noted again for either set alone.
+fn note_troubles(edit sightings: Map<Trouble, Sighting>, from: Size, steps: [Step?]) {
+  claim sightings.is_empty() == ((old sightings).is_empty() and are_untroubled(steps))
+
+  for choice, outcome in steps {
+    invariant sightings.is_empty()
+      == ((old sightings).is_empty() and are_untroubled(steps[..choice]))
+
+    step = outcome else continue
+    spec was_empty = sightings.is_empty()
+    for at, trouble in step.troubles() {
+      invariant sightings.is_empty() == (was_empty and at == 0)
+
+      if sightings.has(trouble) or sightings.has(Trouble { ..trouble, rules: :both }) { continue }
+      sightings[trouble] = Sighting { from, choice, step }
+    }
+  }
+}
+
+// A danger ends its sequence, but a disagreement doesn't.
+fn successors(take steps: List<Step?>) -> List<State?> {
+  claim result.size == (old steps).size
+  claim every at, step in old steps {
+    if step is some(it) and it.dangers.is_empty() { result[at] == it.after }
+  }
+
+  var states = List<State?>()
+  for outcome in take steps {
+    states.push(
+      if take outcome is some(step) and step.dangers.is_empty() { take step.after } else { none }
+    )
+  }
+
+  states
+}
+
+// Plays the events again from the start, so that only a sequence that replays is ever shown.
+fn confirm(railroad: Railroad, trouble: Trouble, events: [Event], expected: Step) -> Finding {
+  turns = replay.play(railroad, events)
+  all_granted = turns.size == events.size and turns.all(turn => turn.step is not none)
+  if not all_granted or turns[turns.size - 1].step != expected { fail DidNotReplay { events } }
+  Finding { trouble, turns }
+}
