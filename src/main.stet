@@ -1,7 +1,9 @@
+// interlock check LAYOUT [--max-states N]
 // interlock replay LAYOUT [EVENTS]
 import cli
 import io
 import system
+import ./checker
 import ./layout { Layout }
 import ./lines { Mistake }
 import ./notation
@@ -11,17 +13,25 @@ import ./wording
 
 // Checks a junction's old and new route-locking rules against each other, and for dangers.
 type Command =
+  | check(Check)    // explore every reachable state, and show the shortest way to each trouble
   | replay(Replay)  // play a list of events, from a file or standard input
+
+data Check {
+  layout: cli.File,
+  max_states: Size?,  // give up as unfinished after examining N states
+}
 
 data Replay { layout: cli.File, events: cli.File? }
 
 Command is cli.Cli
+Check is cli.Cli { layout as "LAYOUT", max_states as "--max-states N" }
 Replay is cli.Cli { layout as "LAYOUT", events as "EVENTS" }
 
 table Exit   | code: u8 {
   no_trouble | 0
   trouble    | 1
   bad_input  | 2
+  unfinished | 3
   no_report  | 4
 }
 
@@ -44,6 +54,29 @@ fn read_input<T: Owned>(file: cli.File?, parse: fn(Str) -> T fails Mistake) -> T
 
 fn read_layout(file: cli.File) -> Layout { read_input(file, text => notation.parse(text)) }
 
+fn check_layout(options: Check) -> Report {
+  claim if succeeds and result.exit == :no_trouble {
+    any checker.survey(_, _) returned survey { survey.verdict() == :passed }
+  }
+
+  junction = read_layout(options.layout)
+  survey = checker.survey(Railroad(junction), options.max_states) catch e {
+    events = e.events.map(event => replay.spell(junction, event)).join(", ")
+    fail Failure {
+      message: "the old module answered differently in a replay of: {events}",
+      exit: :no_report,
+    }
+  }
+
+  Report { lines: wording.check_report(junction, survey), exit: exit_for(survey.verdict()) }
+}
+
+table exit_for(verdict: checker.Verdict) -> Exit {
+  :passed     => :no_trouble
+  :failed     => :trouble
+  :unfinished => :unfinished
+}
+
 fn replay_events(options: Replay) -> Report {
   junction = read_layout(options.layout)
   events = read_input(options.events, text => replay.parse(junction, text))
@@ -57,6 +90,7 @@ fn replay_events(options: Replay) -> Report {
 
 fn run(command: Command) -> Exit {
   report = match command {
+    :check(options) => check_layout(options)
     :replay(options) => replay_events(options)
   }
 

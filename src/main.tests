@@ -73,3 +73,39 @@ test "input that can't be used is refused, with its file and line" {
   expect wrong_event.code == 2
     and wrong_event.output.starts_with("interlock: events:1: expected set")
 }
+
+const shuttle = "track A B C\ntrain 1 at A facing east"
+
+test "a layout passes once every state is examined, and is unfinished until then" {
+  expect interlock(each("check layout", "check layout --max-states 6"), shuttle) == Run {
+    code: 0,
+    output: "PASSED: no danger and no disagreement. Every reachable state was examined (6 states).",
+  }
+
+  expect interlock("check layout --max-states 5", shuttle) == Run {
+    code: 3,
+    output: "UNFINISHED: no trouble so far. The search is unfinished: it examined 5 states, and left at least 1.",
+  }
+
+  expect interlock("check layout --max-states -1", shuttle).code == 2
+}
+
+test "a search that finds trouble and is cut short says both" {
+  expect interlock("check layout --max-states 1", shuttle + "\ntrain 2 at B facing east") == Run {
+    code: 1,
+    output: """
+      DANGER under both sets of rules: trains 1 and 2 collide in B
+        1. move 1  # from A to B
+
+      FAILED: 1 danger and 0 disagreements. The search is unfinished: it examined 1 state, and left at least 1.
+      """,
+  }
+}
+
+test "there's no verdict if the old module doesn't repeat itself" {
+  OldModule.advance.answer_next(layout.Place { section: 2, heading: :east })
+  expect interlock("check layout", shuttle) == Run {
+    code: 4,
+    output: "interlock: the old module answered differently in a replay of: move 1",
+  }
+}

@@ -1,10 +1,41 @@
 // Retells events and their troubles in the layout's own names.
 import unicode
+import ./checker { Survey }
 import ./layout { Layout, Place, SectionId }
 import ./railroad { Rules, Trouble }
 import ./replay { Turn }
 import ./request { Request }
 import ./safety { Danger, Scene }
+
+pub fn check_report(junction: Layout, survey: Survey) -> List<Text> {
+  var report = List<Text>()
+  for finding in survey.findings {
+    report.push(headline(junction, finding.turns[finding.turns.size - 1], finding.trouble))
+    report.append(turn_lines(junction, finding.turns))
+    report.push("")
+  }
+
+  report.push(summary(survey))
+  report
+}
+
+fn summary(survey: Survey) -> Text {
+  dangers = survey.findings.count(finding => finding.trouble.problem is :danger(_))
+  disagreements = survey.findings.size - dangers
+  found = "{dangers.with_noun("danger", "dangers")} and {disagreements.with_noun("disagreement", "disagreements")}"
+  states = survey.examined.with_noun("state", "states")
+  extent = if survey.unexamined == 0 {
+    "Every reachable state was examined ({states})."
+  } else {
+    "The search is unfinished: it examined {states}, and left at least {survey.unexamined.with_commas()}."
+  }
+
+  match survey.verdict() {
+    :passed => "PASSED: no danger and no disagreement. {extent}"
+    :failed => "FAILED: {found}. {extent}"
+    :unfinished => "UNFINISHED: no trouble so far. {extent}"
+  }
+}
 
 // `unplayed` is the number of events that came after a danger.
 pub fn replay_report(junction: Layout, turns: [Turn], unplayed: Int) -> List<Text> {
