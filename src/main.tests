@@ -109,3 +109,74 @@ test "there's no verdict if the old module doesn't repeat itself" {
     output: "interlock: the old module answered differently in a replay of: move 1",
   }
 }
+
+test "a report shows the shortest way to each trouble" {
+  expect interlock("check layout", samples.text("missing-conflict")) == Run {
+    code: 1,
+    output: """
+      DISAGREEMENT: the old rules grant route East-Main, and the new rules refuse
+        1. set West-Main  # signal W clears
+        2. set East-Main  # signal E clears, granted by the old rules only
+
+      DISAGREEMENT: the old rules grant route West-Main, and the new rules refuse
+        1. set East-Main  # signal E clears
+        2. set West-Main  # signal W clears, granted by the old rules only
+
+      DANGER under the old rules only: trains Red and Blue collide in Main
+        1. set West-Main  # signal W clears
+        2. set East-Main  # signal E clears, granted by the old rules only
+        3. move Red       # from West to P1
+        4. move Red       # from P1 to Main
+        5. move Blue      # from East to P2
+        6. move Blue      # from P2 to Main
+
+      FAILED: 1 danger and 2 disagreements. Every reachable state was examined (2,202 states).
+      """,
+  }
+}
+
+test "each sample's planted fault is found" {
+  (name, code, first_line) = each(
+    ("passing-loop", 0, "PASSED"),
+    ("double-junction", 0, "PASSED"),
+    (
+      "needless-conflict",
+      1,
+      "DISAGREEMENT: the new rules grant route East-Loop, and the old rules refuse",
+    ),
+    ("short-route", 1, "DANGER under both sets of rules: trains Red and Blue collide in Platform"),
+    (
+      "dead-track-circuit",
+      1,
+      "DANGER under both sets of rules: switch P moves under train Shunter",
+    ),
+    (
+      "wrong-switch",
+      1,
+      "DANGER under both sets of rules: train Shunter runs from Siding through switch P, which lies normal against it",
+    ),
+  )
+  result = interlock("check layout", samples.text(name))
+  expect result.code == code and result.output.starts_with(first_line)
+}
+
+test "a sample passes once its fault is mended" {
+  (name, fault, mended) = each(
+    ("short-route", "Home    over Bridge", "Home over Bridge Platform"),
+    ("dead-track-circuit", "undetected P", ""),
+    ("wrong-switch", "P=normal", "P=reverse"),
+  )
+  expect interlock("check layout", samples.text(name).replace(fault, mended)).code == 0
+}
+
+test "each sequence in a report can be pasted into a replay, which ends in the same trouble" {
+  junction = samples.text(each(samples.names()))
+  blocks = interlock("check layout", junction).output.split_text("\n\n").map(block => "{block}")
+  for block in blocks[..blocks.size - 1] {
+    (headline, some(events)) = block.cut('\n') else panic("a trouble has events")
+    replayed = interlock("replay layout events", junction, events)
+    told = replayed.output.lines()
+    expect replayed.code == 1 and told.last() == headline
+    expect told.filter(line => line.starts_with(" ")) == events.lines()
+  }
+}

@@ -4,6 +4,8 @@ import ./notation
 
 const files = embed "../samples/"
 
+pub fn names() -> List<Text> { files.map(((file, _)) => "{file.trim_suffix(".txt")}") }
+
 pub fn text(name: Str) -> Text {
   (_, contents) =
     files.first_where(((file, _)) => file == "{name}.txt") else panic("no such sample")
