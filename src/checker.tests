@@ -1,3 +1,4 @@
+import ./model
 import ./notation
 import ./old_module { OldModule }
 import ./samples
@@ -29,4 +30,103 @@ test "the passing loop is safe" {
 test "a sequence that doesn't replay is never shown" {
   OldModule.advance.answer_next(layout.Place { section: 2, heading: :east })
   expect survey(railroad_of(shuttle)) fails DidNotReplay { events: [:move(0)] }
+}
+
+// Returns the length of the shortest sequence that's shown for each problem that passes a test.
+fn shortest(result: Survey, is_wanted: fn(Trouble) -> Bool) -> Map<railroad.Problem, Int> {
+  var lengths = Map<railroad.Problem, Int>()
+  for finding in result.findings {
+    if is_wanted(finding.trouble) {
+      _ = lengths.get_or_insert(finding.trouble.problem, finding.turns.size)
+    }
+  }
+
+  lengths
+}
+
+fn expect_same_as_model(junction: layout.Layout) {
+  result = survey(Railroad(junction))
+  expect result.unexamined == 0
+  for rules in [railroad.Rules.old_only, railroad.Rules.new_only] {
+    dangers =
+      shortest(result, it => it.problem is :danger(_) and (it.rules == :both or it.rules == rules))
+    expect dangers == model.explore(junction, rules).problems
+  }
+
+  agreed = model.explore(junction, :both)
+  expect shortest(result, it => it.problem is :disagreement(_) or it.rules == :both)
+    == agreed.problems
+  if not agreed.problems.any((problem, _) => problem is :disagreement(_)) {
+    expect result.examined == agreed.states
+  }
+}
+
+test "each sample has the troubles that the model finds, by sequences as short" {
+  set_time_limit(120s)
+  expect_same_as_model(samples.load(each(samples.names())))
+}
+
+// This is safe as it stands, and small enough to explore hundreds of times.
+const fork = """
+  track A P B
+  track P C
+  switch P normal B reverse C
+  signal A at A facing east
+  signal B at B facing west
+  signal C at C facing west
+  route AB from A over P B P=normal
+  route AC from A over P C P=reverse
+  route BA from B over P A P=normal
+  route CA from C over P A P=reverse
+  conflict AB with AC BA CA
+  conflict AC with BA CA
+  conflict BA with CA
+  train 1 at A facing east
+  train 2 at B facing west
+  """
+
+type Pick = Size where it < 4  // One of the fork's four routes, or of its four sections.
+
+type Fault =
+  | no_conflict(Pick, Pick)
+  | no_conflicts(Pick)
+  | ends_short(Pick)
+  | skips_switch_section(Pick)
+  | runs_on_to(route: Pick, section: Pick)
+  | no_setting(Pick)
+  | wrong_setting(Pick)
+  | undetected(Pick)
+  | crossing(Pick, Pick)
+
+fn plant(edit junction: layout.Layout, fault: Fault) {
+  edit routes = junction.routes
+  match fault {
+    :no_conflict(a, b) => {
+      routes[a].conflicts.retain(id => id != b)
+      routes[b].conflicts.retain(id => id != a)
+    }
+    :no_conflicts(a) => for b in 0..4 { plant(edit junction, :no_conflict(a, b)) }
+    :ends_short(route) => routes[route].sections.truncate(1)
+    :skips_switch_section(route) => if routes[route].sections.size > 1 {
+      _ = routes[route].sections.remove(0)
+    }
+    :runs_on_to(route, section) => { _ = routes[route].sections.push_unique(section) }
+    :no_setting(route) => routes[route].settings.clear()
+    :wrong_setting(route) => for edit it in routes[route].settings {
+      it.position = it.position.opposite()
+    }
+    :undetected(section) => junction.sections[section].is_detected = false
+
+    // The notation refuses trains that start on a crossing, as those in A and B would.
+    :crossing(a, b) => if a != b and (min(a, b), max(a, b)) != (0, 2) {
+      junction.crossings.push((a, b))
+    }
+  }
+}
+
+test "a junction with random faults has the troubles that the model finds" (faults: List<Fault>) {
+  set_time_limit(120s)
+  var junction = notation.parse(fork)
+  for fault in faults { plant(edit junction, fault) }
+  expect_same_as_model(junction)
 }
