@@ -2,6 +2,7 @@
 // interlock replay LAYOUT [EVENTS]
 import cli
 import io
+import sockets
 import system
 import ./checker
 import ./layout { Layout }
@@ -60,7 +61,14 @@ fn check_layout(options: Check) -> Report {
   }
 
   junction = read_layout(options.layout)
-  survey = checker.survey(Railroad(junction), options.max_states) catch e {
+  railroad = Railroad(junction)
+
+  // A signal only cuts the search short, so that what it has found is still reported.
+  (survey, _) = sockets.until_signal(
+    [:int, :term],
+    1m,
+    () => checker.survey(railroad, options.max_states),
+  ) catch e {
     events = e.events.map(event => replay.spell(junction, event)).join(", ")
     fail Failure {
       message: "the old module answered differently in a replay of: {events}",

@@ -1,10 +1,12 @@
 // These tests run the real main, and the real Rust module, with a fake disk and fake streams.
+import sockets
 import system { FakeDisk, FakeEnv, FakeLog, FakeStdout }
 import ./old_module { OldModule }
 import ./samples
 
 with Env = FakeEnv.new(),
   Fs, Disk = FakeDisk.new(),
+  Signals = sockets.FakeSignals.new(),
   Log = FakeLog.new(),
   Stdout, Console = FakeStdout.new()
 

@@ -1,0 +1,50 @@
+#!/bin/sh
+# Runs the built program, $PROGRAM, with the real Rust module: through pipes, on a large junction,
+# and until it's interrupted.
+set -eu
+samples=$(dirname "$0")/../samples
+
+# Runs a command, saves what it prints in the file out, and checks its exit code.
+expect_exit() {
+  expected=$1
+  shift
+  code=0
+  "$@" > out 2>&1 || code=$?
+  [ "$code" = "$expected" ] || { echo "$*: expected $expected, got $code: $(cat out)"; exit 1; }
+}
+
+expect_text() {
+  grep -qF -- "$1" out || { echo "expected '$1', got: $(cat out)"; exit 1; }
+}
+
+# Prints a safe junction of N separate lines. Each has 8 states, so the junction has 8^N.
+separate_lines() {
+  for n in $(seq "$1"); do
+    echo "track A$n B$n C$n"
+    echo "signal S$n at A$n facing east"
+    echo "route R$n from S$n over B$n C$n"
+    echo "train T$n at A$n facing east"
+  done
+}
+
+expect_exit 0 "$PROGRAM" check "$samples/passing-loop.txt"
+expect_text PASSED
+
+expect_exit 1 "$PROGRAM" check "$samples/short-route.txt"
+grep '^ ' out > events
+expect_exit 1 "$PROGRAM" replay "$samples/short-route.txt" < events
+expect_text 'trains Red and Blue collide in Platform'
+
+separate_lines 6 > large
+expect_exit 0 "$PROGRAM" check large
+expect_text '(262,144 states)'
+
+# Like Ctrl-C, timeout signals the whole process group. The report still has to come out.
+{ separate_lines 9; cat "$samples/short-route.txt"; } > endless
+expect_exit 1 timeout --preserve-status --signal INT 5 "$PROGRAM" check endless
+expect_text 'trains Red and Blue collide in Platform'
+expect_text 'The search is unfinished'
+
+separate_lines 9 > endless
+expect_exit 3 timeout --preserve-status --signal TERM 3 "$PROGRAM" check endless
+expect_text UNFINISHED
