@@ -17,3 +17,15 @@
 6. Every sequence that's shown replays to the same result.
 7. The new rules never lock two routes that need the same track, and never move a switch that's
    locked or that they can see a train on.
+
+## Other rules
+- Each trouble is shown once, by one of its shortest sequences, and shorter ones come first. The same
+  danger in the same place counts as one trouble, whichever trains are in it.
+- A danger that both sets of rules allow isn't shown again for one set alone, unless the search
+  met it under that set first, by a sequence that is no longer.
+- Nothing is explored or replayed past a danger. A replay goes on past a refusal or a disagreement.
+- A search that found trouble and was cut short is FAILED, and also says that it's unfinished.
+- A layout with no train, or with trains that start in each other's way, is refused. So is a section
+  that forks more than once. A route that doesn't match the track is accepted, and then checked.
+- Trains never enter or leave the junction, and trains that are stuck for good aren't a trouble.
+- If the Rust module crashes or memory runs out, the program ends with an error and no verdict.
