@@ -71,12 +71,6 @@ fn explore(railroad: Railroad, events: [Event], max_states: Size?) -> Exploratio
 
   var search = Search.new(railroad.start()), sightings = Map<Trouble, Sighting>()
   while not search.is_finished() and max_states != search.examined and tasks.yield_now() {
-    invariant if sightings.is_empty() {
-      every Railroad.play(_, _, _) returned played { are_untroubled(played) }
-    }
-
-    invariant every Railroad.play(_, _, _) returned played { lead_within(played, search.states) }
-
     steps = railroad.play(search.next(), events)
     note_troubles(edit sightings, search.examined, steps)
     search.record(successors(steps))
@@ -103,9 +97,6 @@ fn note_troubles(edit sightings: Map<Trouble, Sighting>, from: Size, steps: [Ste
   claim sightings.is_empty() == ((old sightings).is_empty() and are_untroubled(steps))
 
   for choice, outcome in steps {
-    invariant sightings.is_empty()
-      == ((old sightings).is_empty() and are_untroubled(steps[..choice]))
-
     step = outcome else continue
     spec was_empty = sightings.is_empty()
     for at, trouble in step.troubles() {

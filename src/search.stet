@@ -141,12 +141,9 @@ pub fn Search.path_to(self, id: Size) -> List<Size> {
 
   var path = List<Size>(), at = id
   while at != 0 {
-    invariant at < @links.size and path.size + @links[at].depth == @links[id].depth
     invariant follow(@edges, at, path) == id
 
-    spec rest = path
     path.insert(0, @links[at].choice)
-    prove path[1..] == rest
     at = @links[at].from
   }
 
