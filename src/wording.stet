@@ -22,12 +22,15 @@ pub fn check_report(junction: Layout, survey: Survey) -> List<Text> {
 fn summary(survey: Survey) -> Text {
   dangers = survey.findings.count(finding => finding.trouble.problem is :danger(_))
   disagreements = survey.findings.size - dangers
-  found = "{dangers.with_noun("danger", "dangers")} and {disagreements.with_noun("disagreement", "disagreements")}"
+  found = dangers.with_noun("danger", "dangers")
+    + " and "
+    + disagreements.with_noun("disagreement", "disagreements")
   states = survey.examined.with_noun("state", "states")
+  left = survey.unexamined.with_commas()
   extent = if survey.unexamined == 0 {
     "Every reachable state was examined ({states})."
   } else {
-    "The search is unfinished: it examined {states}, and left at least {survey.unexamined.with_commas()}."
+    "The search is unfinished: it examined {states}, and left at least {left}."
   }
 
   match survey.verdict() {
@@ -101,7 +104,8 @@ fn headline(junction: Layout, turn: Turn, trouble: Trouble) -> Text {
   match trouble.problem {
     :danger(danger) => {
       step = turn.step else panic("a refused event has no trouble")
-      "DANGER under {rules_name(trouble.rules)}: {danger_text(junction, turn.before, step.after.scene, danger)}"
+      what = danger_text(junction, turn.before, step.after.scene, danger)
+      "DANGER under {rules_name(trouble.rules)}: {what}"
     }
     :disagreement(request) => {
       (granting, refusing) = if trouble.rules == :old_only {
@@ -110,7 +114,8 @@ fn headline(junction: Layout, turn: Turn, trouble: Trouble) -> Text {
         ("new", "old")
       }
 
-      "DISAGREEMENT: the {granting} rules grant {request_text(junction, request)}, and the {refusing} rules refuse"
+      what = request_text(junction, request)
+      "DISAGREEMENT: the {granting} rules grant {what}, and the {refusing} rules refuse"
     }
   }
 }
@@ -136,10 +141,12 @@ fn off_track_text(junction: Layout, before: Scene, from: Place, to: Place) -> Te
   train = trains_in(junction, before, [from.section])
   (start, end) = (section_name(junction, from.section), section_name(junction, to.section))
   if junction.ahead(from, before.positions) == to.section and from.heading == to.heading {
-    return "{train} runs from {start} through switch {end}, which lies {before.positions[to.section].name} against it"
+    position = before.positions[to.section].name
+    return "{train} runs from {start} through switch {end}, which lies {position} against it"
   }
 
-  "the old module moves {train} from {start} facing {from.heading.name} to {end} facing {to.heading.name}, which doesn't follow the track"
+  "the old module moves {train} from {start} facing {from.heading.name} "
+    + "to {end} facing {to.heading.name}, which doesn't follow the track"
 }
 
 fn request_text(junction: Layout, request: Request) -> Text {
