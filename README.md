@@ -35,8 +35,8 @@ Ctrl-C or `--max-states N` cuts a search short. It shows what it has found, and 
 | 4 | There's no report: a sequence didn't replay, or the output was lost |
 
 Every state is kept in memory. The samples take well under a second, and two million states took
-about a minute and 600 MB. In samples/, passing-loop and double-junction are safe, and each of the
-others begins by saying what fault was planted in it.
+about a minute and 600 MB. In samples/, passing-loop, double-junction and crossover are safe, and
+each of the others begins by saying what fault was planted in it.
 
 ## Layouts
 Lines may come in any order, and `#` begins a comment. A name is any word without `#` or `=`.

@@ -39,6 +39,24 @@ test "a replay tells what each event does" {
   }
 }
 
+test "a route over a crossover moves both switches, and holds them until its train arrives" {
+  events = "set Cross-E\nthrow PU\nthrow PD\nmove Red\nmove Red\nthrow PU\nmove Red\nthrow PD"
+  expect interlock("replay layout events", samples.text("crossover"), events) == Run {
+    code: 0,
+    output: """
+        1. set Cross-E  # signal U1 clears, PU moves to reverse, PD moves to reverse
+        2. throw PU     # refused
+        3. throw PD     # refused
+        4. move Red     # from Up1 to PU
+        5. move Red     # from PU to PD
+        6. throw PU     # refused
+        7. move Red     # from PD to Down2
+        8. throw PD     # PD moves to normal
+      No trouble in 8 events.
+      """,
+  }
+}
+
 test "a replay names each trouble, and stops at a danger" {
   junction = "track A B\ntrack X\ncrossing B X\ntrain 1 at A facing west\ntrain 2 at X facing east"
   expect interlock("replay layout events", junction, "move 1\nmove 1\nmove 2") == Run {
@@ -141,6 +159,7 @@ test "each sample's planted fault is found" {
   (name, code, first_line) = each(
     ("passing-loop", 0, "PASSED"),
     ("double-junction", 0, "PASSED"),
+    ("crossover", 0, "PASSED"),
     (
       "needless-conflict",
       1,
@@ -160,6 +179,17 @@ test "each sample's planted fault is found" {
   )
   result = interlock("check layout", samples.text(name))
   expect result.code == code and result.output.starts_with(first_line)
+}
+
+test "a crossover fails if a route leaves out its second switch" {
+  junction = samples.text("crossover").replace("PU=reverse PD=reverse", "PU=reverse")
+  result = interlock("check layout", junction)
+  expect result.code == 1 and result.output.starts_with("""
+    DANGER under both sets of rules: train Red runs from PU through switch PD, which lies normal against it
+      1. set Cross-E  # signal U1 clears, PU moves to reverse
+      2. move Red     # from Up1 to PU
+      3. move Red     # from PU to PD
+    """)
 }
 
 test "a sample passes once its fault is mended" {
