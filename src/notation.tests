@@ -1,3 +1,5 @@
+import ./junctions
+
 const fork = """
   track A P B
   track P C
@@ -26,6 +28,19 @@ test "a line may use a name that a later line declares" {
   junction = parse("train 1 at B facing west\nundetected B\ncrossing A B\ntrack A\ntrack B")
   expect junction.sections.map(section => section.is_detected) == [true, false]
   expect junction.fouls(0, 1) and junction.fouls(1, 0)
+}
+
+test "every section that an undetected line names is dead, and each has to exist" {
+  junction = parse(fork + "undetected A C\nundetected P")
+  expect junction.sections.map(section => section.is_detected) == [false, false, true, false]
+  expect mistake_in("undetected A D") == "5: there's no section named D"
+}
+
+test "a junction reads back as it was written" {
+  for seed in 0..200 {
+    junction = junctions.draw(seed)
+    expect parse(junctions.write(junction)) == junction
+  }
 }
 
 test "track may be drawn twice, or in a ring" {
