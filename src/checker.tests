@@ -1,3 +1,4 @@
+import ./junctions
 import ./model
 import ./notation
 import ./old_module { OldModule }
@@ -45,7 +46,10 @@ fn shortest(result: Survey, is_wanted: fn(Trouble) -> Bool) -> Map<railroad.Prob
 }
 
 fn expect_same_as_model(junction: layout.Layout) {
-  result = survey(Railroad(junction))
+  expect_model_agrees(junction, survey(Railroad(junction)))
+}
+
+fn expect_model_agrees(junction: layout.Layout, result: Survey) {
   expect result.unexamined == 0
   for rules in [railroad.Rules.old_only, railroad.Rules.new_only] {
     dangers =
@@ -129,4 +133,32 @@ test "a junction with random faults has the troubles that the model finds" (faul
   var junction = notation.parse(fork)
   for fault in faults { plant(edit junction, fault) }
   expect_same_as_model(junction)
+}
+
+test "a junction that's drawn at random has the troubles that the model finds" (seed: Int) {
+  set_time_limit(120s)
+  expect_same_as_model(junctions.draw(seed))
+}
+
+test "200 junctions have the troubles that the model finds, and those are of every kind" {
+  set_time_limit(240s)
+  var troubles = List<Trouble>(), passed = 0
+  for seed in 0..200 {
+    junction = junctions.draw(seed)
+    result = survey(Railroad(junction))
+    expect_model_agrees(junction, result)
+    troubles.append(result.findings.map(finding => finding.trouble))
+    if result.verdict() == :passed { passed += 1 }
+  }
+
+  expect passed >= 10
+  expect troubles.any(it => it.problem is :danger(:collision(a, b)) and a == b)
+  expect troubles.any(it => it.problem is :danger(:collision(a, b)) and a != b)
+  expect troubles.any(it => it.problem is :danger(:switch_under_train(_)))
+  expect troubles.any(it => it.problem is :danger(:off_track(_, _)))
+  for rules in railroad.Rules.all {
+    problems = troubles.filter(it => it.rules == rules).map(it => it.problem)
+    expect problems.any(it => it is :danger(_))
+    expect problems.any(it => it is :disagreement(_)) == (rules != :both)
+  }
 }

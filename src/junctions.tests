@@ -1,5 +1,5 @@
-// Draws small junctions at random, for every module's tests. Their routes and control tables are
-// mostly right, so that trains get somewhere, and now and then have a fault.
+// Draws small junctions at random, for every module's tests. Their routes mostly follow the track,
+// so that trains get somewhere. Their control tables have both missing and needless conflicts.
 import random { Rng }
 import ./layout { End, Heading, Layout, Place, Position, Route, Section, Setting, Signal, Train }
 
@@ -7,7 +7,7 @@ pub fn draw(seed: Int) -> Layout {
   var rng = random.new(seed), junction = Layout {}
   lay_track(edit junction, edit rng)
   for _ in 0..rng.between(1, 3) { add_train(edit junction, edit rng) }
-  for _ in 0..rng.between(1, 4) { add_route(edit junction, edit rng) }
+  for _ in 0..rng.between(2, 4) { add_route(edit junction, edit rng) }
   add_conflicts(edit junction, edit rng)
   junction
 }
@@ -28,7 +28,7 @@ fn lay_track(edit junction: Layout, edit rng: Rng) {
 
   for _ in 0..rng.between(0, 2) {
     (a, b) = (rng.below(size), rng.below(size))
-    if a != b and rng.chance(0.5) { junction.crossings.push((a, b)) }
+    if a != b { junction.crossings.push((a, b)) }
   }
 }
 
@@ -128,7 +128,7 @@ fn add_conflicts(edit junction: Layout, edit rng: Rng) {
       (first, second) = (junction.routes[a], junction.routes[b])
       overlap =
         first.signal == second.signal or first.sections.any(section => second.sections.has(section))
-      if overlap == rng.chance(0.2) { continue }
+      if not rng.chance(if overlap { 0.8 } else { 0.6 }) { continue }
       junction.routes[a].conflicts.push(b)
       junction.routes[b].conflicts.push(a)
     }
