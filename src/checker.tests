@@ -33,6 +33,21 @@ test "a sequence that doesn't replay is never shown" {
   expect survey(railroad_of(shuttle)) fails DidNotReplay { events: [:move(0)] }
 }
 
+// Each of the wrong sequences still ends its replay in the very step that the search saw.
+test "a sequence is never shown if its replay refuses or doesn't reach one of its events" {
+  held = railroad_of("""
+    track A B
+    signal S at B facing west
+    train 1 at A facing east
+    train 2 at B facing west
+    """)
+  crash = held.play(held.start(), [:move(0)])[0] else panic("no signal holds train 1")
+  trouble = crash.troubles()[0]
+  expect confirm(held, trouble, [:move(0)], crash).turns.size == 1
+  expect confirm(held, trouble, [:move(1), :move(0)], crash) fails DidNotReplay { .. }
+  expect confirm(held, trouble, [:move(0), :move(0)], crash) fails DidNotReplay { .. }
+}
+
 // Returns the length of the shortest sequence that's shown for each problem that passes a test.
 fn shortest(result: Survey, is_wanted: fn(Trouble) -> Bool) -> Map<railroad.Problem, Int> {
   var lengths = Map<railroad.Problem, Int>()
