@@ -1,6 +1,7 @@
 // These tests run the real main, and the real Rust module, with a fake disk and fake streams.
 import sockets
 import system { FakeDisk, FakeEnv, FakeLog, FakeStdout }
+import ./junctions
 import ./old_module { OldModule }
 import ./samples
 
@@ -201,14 +202,45 @@ test "a sample passes once its fault is mended" {
   expect interlock("check layout", samples.text(name).replace(fault, mended)).code == 0
 }
 
-test "each sequence in a report can be pasted into a replay, which ends in the same trouble" {
-  junction = samples.text(each(samples.names()))
+// A trouble's headline in a report, and what the replay of its sequence says after the last event.
+data Retelling { headline: Text, ending: List<Text> }
+
+// As README.md does, this picks out the events by the space that their lines begin with.
+fn replay_report(junction: Str) -> List<Retelling> {
   blocks = interlock("check layout", junction).output.split_text("\n\n").map(block => "{block}")
-  for block in blocks[..blocks.size - 1] {
+  blocks[..blocks.size - 1].map(block => {
     (headline, some(events)) = block.cut('\n') else panic("a trouble has events")
     replayed = interlock("replay layout events", junction, events)
     told = replayed.output.lines()
-    expect replayed.code == 1 and told.last() == headline
-    expect told.filter(line => line.starts_with(" ")) == events.lines()
+    expect replayed.code == 1 and told.filter(line => line.starts_with(" ")) == events.lines()
+
+    last_event = told.find_last_where(line => line.starts_with(" ")) else panic("no events")
+    Retelling { headline, ending: told[last_event + 1..].map(line => "{line}") }
+  })
+}
+
+test "each sequence in a report can be pasted into a replay, which ends in the same trouble" {
+  for it in replay_report(samples.text(each(samples.names()))) { expect it.ending == [it.headline] }
+}
+
+test "a sequence of a hundred events or more can be pasted into a replay" {
+  length = each(99, 100, 1000)
+  names = List.filled_by(length + 1, id => "T{id}").join(" ")
+  junction = """
+    track {names}
+    signal S at T{length} facing west
+    train 1 at T0 facing east
+    train 2 at T{length} facing west
+    """
+  headline = "DANGER under both sets of rules: trains 1 and 2 collide in T{length}"
+  expect replay_report(junction) == [Retelling { headline, ending: [headline] }]
+}
+
+// Here one event may cause several troubles, and the replay names them all.
+test "the sequences for junctions that are drawn at random can be pasted into a replay" {
+  set_time_limit(120s)
+  for seed in 0..40 {
+    junction = junctions.write(junctions.draw(seed))
+    for it in replay_report(junction) { expect it.ending.has(it.headline) }
   }
 }

@@ -60,14 +60,15 @@ pub fn replay_report(junction: Layout, turns: [Turn], unplayed: Int) -> List<Tex
 }
 
 // Returns a line for each turn. Its remarks are a comment, so the lines can be replayed as they
-// are.
+// are. Each begins with a space, however long its number is, so that grep can pick them out.
 fn turn_lines(junction: Layout, turns: [Turn]) -> List<Text> {
   events = turns.map(turn => replay.spell(junction, turn.event))
   width = events.map(event => unicode.display_width(event)).max() else 0
+  digits = max("{turns.size}".size, 2)
   List.filled_by(turns.size, at => {
-    number = "{at + 1}.".pad_start(4)
+    number = "{at + 1}".pad_start(digits)
     padding = " ".repeat(width - unicode.display_width(events[at]))
-    "{number} {events[at]}{padding}  # {remarks(junction, turns[at])}"
+    " {number}. {events[at]}{padding}  # {remarks(junction, turns[at])}"
   })
 }
 
