@@ -65,5 +65,7 @@ pub fn Layout.ahead(self, place: Place, positions: [Position]) -> SectionId? {
 
 // Returns true if there's no room for a train in both sections at once.
 pub fn Layout.fouls(self, a: SectionId, b: SectionId) -> Bool {
+  claim result == (a == b or any pair in @crossings { pair == (a, b) or pair == (b, a) })
+
   a == b or @crossings.has((a, b)) or @crossings.has((b, a))
 }

@@ -51,10 +51,42 @@ pub spec fn leads_to(end: layout.End, position: Position?, section: SectionId) -
 // `mover` is the train that was told to move, if there is one.
 pub fn dangers(junction: Layout, before: Scene, after: Scene, mover: TrainId?) -> List<Danger> {
   claim result.is_empty() == is_harmless(junction, before, after, mover)
+  claim every danger: Danger {
+    result.has(danger) == is_danger(junction, before, after, mover, danger)
+  }
 
   off_track(junction, before, after, mover)
     + switches_under_trains(before, after)
     + collisions(junction, after)
+}
+
+// True if this very danger happens in the change from `before` to `after`.
+pub spec fn is_danger(
+  junction: Layout,
+  before: Scene,
+  after: Scene,
+  mover: TrainId?,
+  danger: Danger,
+) -> Bool {
+  match danger {
+    :off_track(from, to) => mover is some(train)
+      and before.trains.get(train) == from
+      and after.trains.get(train) == to
+      and not is_on_rails(junction, before.positions, from, to)
+    :switch_under_train(id) => moves_under_train(before, after, id)
+    :collision(a, b) => trains_collide(junction, after, a, b)
+  }
+}
+
+pub spec fn moves_under_train(before: Scene, after: Scene, switch: SectionId) -> Bool {
+  before.positions.get(switch) != after.positions.get(switch)
+    and any train in before.trains { train.section == switch }
+}
+
+pub spec fn trains_collide(junction: Layout, scene: Scene, a: SectionId, b: SectionId) -> Bool {
+  a <= b and junction.fouls(a, b) and any i, first in scene.trains {
+    any j, second in scene.trains { i != j and first.section == a and second.section == b }
+  }
 }
 
 pub spec fn is_harmless(junction: Layout, before: Scene, after: Scene, mover: TrainId?) -> Bool {
@@ -90,6 +122,10 @@ fn off_track(junction: Layout, before: Scene, after: Scene, mover: TrainId?) -> 
 
 fn switches_under_trains(before: Scene, after: Scene) -> List<Danger> {
   claim result.is_empty() == switches_keep_still(before, after)
+  claim every danger: Danger {
+    result.has(danger)
+      == (danger is :switch_under_train(id) and moves_under_train(before, after, id))
+  }
 
   var found = List<Danger>()
   for train in before.trains {
@@ -103,14 +139,39 @@ fn switches_under_trains(before: Scene, after: Scene) -> List<Danger> {
 
 fn collisions(junction: Layout, scene: Scene) -> List<Danger> {
   claim result.is_empty() == trains_are_apart(junction, scene)
+  claim every danger: Danger {
+    result.has(danger) == (danger is :collision(a, b) and trains_collide(junction, scene, a, b))
+  }
 
   var found = List<Danger>()
   for i, train in scene.trains {
+    invariant are_collisions(junction, scene, found)
+    invariant every x in 0..i {
+      every y in 0..x { covers(junction, found, scene.trains[x], scene.trains[y]) }
+    }
+
     for j in 0..i {
+      invariant are_collisions(junction, scene, found)
+      invariant every y in 0..j { covers(junction, found, train, scene.trains[y]) }
+      invariant every x in 0..i {
+        every y in 0..x { covers(junction, found, scene.trains[x], scene.trains[y]) }
+      }
+
       (a, b) = (train.section, scene.trains[j].section)
       if junction.fouls(a, b) { found.push(:collision(min(a, b), max(a, b))) }
     }
   }
 
   found
+}
+
+spec fn are_collisions(junction: Layout, scene: Scene, found: [Danger]) -> Bool {
+  every danger in found {
+    danger is :collision(a, b) and trains_collide(junction, scene, a, b)
+  }
+}
+
+spec fn covers(junction: Layout, found: [Danger], first: Place, second: Place) -> Bool {
+  (a, b) = (first.section, second.section)
+  not junction.fouls(a, b) or found.has(:collision(min(a, b), max(a, b)))
 }
