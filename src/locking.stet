@@ -13,11 +13,12 @@ pub data Panel { positions: [Position], occupied: [SectionId] }
 
 pub fn Locks.new(junction: Layout) -> Locks {
   claim result.is_safe(junction)
+  claim every stage in result.stages { stage == :idle }
 
   Locks { stages: List.filled(junction.routes.size, Stage.idle) }
 }
 
-// No two locked routes share a section, cross each other or want a switch both ways.
+// No two locked routes share a signal or a section, cross each other or want a switch both ways.
 pub spec fn Locks.is_safe(self, junction: Layout) -> Bool {
   @stages.size == junction.routes.size and every a in 0..@stages.size {
     every b in 0..@stages.size {
@@ -29,9 +30,10 @@ pub spec fn Locks.is_safe(self, junction: Layout) -> Bool {
 }
 
 pub spec fn are_apart(junction: Layout, a: Route, b: Route) -> Bool {
-  (every mine in a.sections {
-    every theirs in b.sections { not junction.fouls(mine, theirs) }
-  })
+  a.signal != b.signal
+    and (every mine in a.sections {
+      every theirs in b.sections { not junction.fouls(mine, theirs) }
+    })
     and every mine in a.settings {
       every theirs in b.settings {
         mine.switch != theirs.switch or mine.position == theirs.position
@@ -45,9 +47,54 @@ pub spec fn Locks.is_free(self, junction: Layout, panel: Panel, switch: SectionI
   }
 }
 
+// The table of events in README.md.
+pub spec fn Locks.grants(self, junction: Layout, panel: Panel, request: Request) -> Bool {
+  match request {
+    :set(id) => junction.routes.get(id) is some(route) and @has_room(junction, panel, route)
+    :cancel(id) => @stages.get(id) == Stage.cleared
+    :throw(switch) => @is_free(junction, panel, switch)
+    :proceed(from, _) => (every signal in junction.signals { signal.place != from })
+      or any id, stage in @stages { stage == :cleared and junction.routes[id].signal == from }
+  }
+}
+
+pub spec fn Locks.has_room(self, junction: Layout, panel: Panel, route: Route) -> Bool {
+  (every id, stage in @stages {
+    stage == :idle or are_apart(junction, route, junction.routes[id])
+  })
+    and (every section in route.sections {
+      every other in panel.occupied { not junction.fouls(section, other) }
+    })
+    and every setting in route.settings {
+      panel.positions.get(setting.switch) == setting.position
+        or @is_free(junction, panel, setting.switch)
+    }
+}
+
+// A route stays locked until it's canceled, or a train has passed its signal and one then arrives.
+pub spec fn stage_after(junction: Layout, id: RouteId, stage: Stage, request: Request) -> Stage {
+  route = junction.routes.get(id) else return stage
+  match request {
+    :set(other) => if other == id { :cleared } else { stage }
+    :cancel(other) => if other == id { :idle } else { stage }
+    :throw(_) => stage
+    :proceed(from, to) => {
+      is_passed = route.signal == from and any signal in junction.signals { signal.place == from }
+      if stage == :idle or (stage == :cleared and not is_passed) { return stage }
+      if route.sections.last() == to { :idle } else { :in_use }
+    }
+  }
+}
+
 // Returns the locks after a request that's granted, or none if it's refused.
 pub fn Locks.decide(self, junction: Layout, panel: Panel, request: Request) -> Locks? {
   claim if @is_safe(junction) and result is some(after) { after.is_safe(junction) }
+  claim if @is_safe(junction) { (result is not none) == @grants(junction, panel, request) }
+  claim if @is_safe(junction) and result is some(after) {
+    every id, stage in @stages {
+      after.stages[id] == stage_after(junction, id, stage, request)
+    }
+  }
 
   // A route is never set into a train that the rules can see.
   claim if result is not none and request is :set(id) {
