@@ -2,6 +2,7 @@
 // each set of rules gives its verdict, and whatever is granted is looked over for dangers.
 import ./layout { Layout, Place, Position, RouteId, SectionId, TrainId }
 import ./locking { Locks, Panel }
+import ./meaning { answers_as, Behavior }
 import ./old_module { Relays, Yard }
 import ./request { Request }
 import ./safety { Danger, Scene }
@@ -33,7 +34,15 @@ pub fn State.rules(self) -> Rules {
   if @locks is none { :old_only } else if @relays is none { :new_only } else { :both }
 }
 
+pub spec fn Step.has(self, trouble: Trouble) -> Bool {
+  trouble.rules == @after.rules() and match trouble.problem {
+    :danger(danger) => @dangers.has(danger)
+    :disagreement(request) => @disagreement == request
+  }
+}
+
 pub fn Step.troubles(self) -> List<Trouble> {
+  claim every trouble: Trouble { result.has(trouble) == @has(trouble) }
   claim result.is_empty() == (@dangers.is_empty() and @disagreement is none)
 
   rules = @after.rules()
@@ -46,12 +55,19 @@ pub fn Step.troubles(self) -> List<Trouble> {
 }
 
 pub fn Railroad.new(take junction: Layout) -> Railroad {
+  claim result.junction == old junction
+  claim any Yard.open(opened) returned _ { opened == result.junction }
+
   yard = Yard.open(junction)
   Railroad { junction, yard }
 }
 
 // At the start every switch is normal, and no route is set.
 pub fn Railroad.start(self) -> State {
+  claim every behavior: Behavior {
+    if answers_as(behavior) { result == meaning.start(@junction, behavior) }
+  }
+
   scene = Scene {
     trains: @junction.trains.map(train => train.start),
     positions: List.filled(@junction.sections.size, Position.normal),
@@ -85,6 +101,16 @@ pub fn all_events(junction: Layout) -> List<Event> {
 // Tries each event by itself from the same state. An event that nobody grants gives none.
 pub fn Railroad.play(self, state: State, events: [Event]) -> List<Step?> {
   claim result.size == events.size
+
+  // Each step follows from the two sets of rules and from its event, and has just its troubles.
+  claim every behavior: Behavior {
+    if answers_as(behavior) {
+      every at, event in events {
+        meaning.is_outcome(@junction, behavior, state, event, result[at])
+      }
+    }
+  }
+
   claim every at, step in result {
     if step is some(taken) {
       taken.dangers.is_empty()
@@ -104,8 +130,32 @@ pub fn Railroad.play(self, state: State, events: [Event]) -> List<Step?> {
   }
 
   panel = Panel { positions: scene.positions, occupied }
+  prove occupied == meaning.detected(@junction, scene)
+  prove every behavior: Behavior {
+    if answers_as(behavior) { are_destinations(behavior, scene, destinations) }
+  }
+
+  spec given = old_answers
+  prove every behavior: Behavior {
+    if answers_as(behavior) {
+      every at, request in requests {
+        given[at] == meaning.old_answer(@junction, behavior, state, request)
+      }
+    }
+  }
+
   var steps = List<Step?>()
   for at, event in events {
+    invariant steps.size == at and old_answers.size == given.size
+    invariant every later in at..events.size { old_answers[later] == given[later] }
+    invariant every behavior: Behavior {
+      if answers_as(behavior) {
+        every done in 0..at {
+          meaning.is_outcome(@junction, behavior, state, events[done], steps[done])
+        }
+      }
+    }
+
     answers = Answers {
       request: requests[at],
       relays: old_answers[at].take(),
@@ -116,6 +166,12 @@ pub fn Railroad.play(self, state: State, events: [Event]) -> List<Step?> {
   }
 
   steps
+}
+
+spec fn are_destinations(behavior: Behavior, scene: Scene, destinations: [Place]) -> Bool {
+  destinations.size == scene.trains.size and every id, train in scene.trains {
+    behavior.moves.get((train, scene.positions)) == destinations[id]
+  }
 }
 
 fn request_for(event: Event, scene: Scene, destinations: [Place]) -> Request {
@@ -161,8 +217,18 @@ fn carry_out(
 }
 
 fn scene_after(junction: Layout, take scene: Scene, event: Event, destinations: [Place]) -> Scene {
+  claim every behavior: Behavior {
+    if are_destinations(behavior, old scene, destinations) {
+      meaning.changed(junction, behavior, old scene, event) == result
+    }
+  }
+
   match event {
-    :set(route) => for setting in junction.routes[route].settings {
+    :set(route) => for at, setting in junction.routes[route].settings {
+      invariant scene.trains == (old scene).trains
+      invariant scene.positions
+        == meaning.with_settings((old scene).positions, junction.routes[route].settings[..at])
+
       scene.positions[setting.switch] = setting.position
     }
     :cancel(_) => {}

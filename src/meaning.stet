@@ -1,0 +1,170 @@
+// What an event means, for claims to speak of. Nothing here is built into the program.
+//
+// It's written from README.md, and mustn't be merged with the code in railroad.stet that it checks.
+// It calls the new rules, which have claims of their own, and takes the old module as it finds it.
+import ./layout { Layout, Place, Position, SectionId, Setting, TrainId }
+import ./locking { Locks, Panel }
+import ./old_module { Relays, Yard }
+import ./railroad { Event, State, Step, Trouble }
+import ./request { Request }
+import ./safety { Scene }
+
+// One way that the old module could behave, as a table of its answers. It may be right or wrong.
+pub spec data Behavior {
+  idle: Relays,
+  moves: SpecMap<(Place, List<Position>), Place>,
+  grants: SpecMap<(Relays, List<SectionId>, Request), Relays>,  // A refusal has no entry.
+}
+
+// Every answer so far is the table's. Some table always fits, unless the old module has given two
+// different answers to one question.
+pub spec fn answers_as(behavior: Behavior) -> Bool {
+  (every Yard.idle_relays(_) returned relays { relays == behavior.idle })
+    and (every Yard.advance(_, train, positions) returned to {
+      behavior.moves.get((train, positions)) == to
+    })
+    and every Yard.decide(_, relays, occupied, requests) returned answers {
+      every at, request in requests {
+        answers[at] == behavior.grants.get((relays, occupied, request))
+      }
+    }
+}
+
+// Every train is where the layout puts it, every switch is normal, and no route is set.
+pub spec fn start(junction: Layout, behavior: Behavior) -> State {
+  trains = junction.trains.map(train => train.start)
+  scene = Scene { trains, positions: junction.sections.map(_ => Position.normal) }
+  State { scene, relays: behavior.idle, locks: Locks(junction) }
+}
+
+// What the rules are asked.
+pub spec fn asked(behavior: Behavior, scene: Scene, event: Event) -> Request? {
+  match event {
+    :set(route) => :set(route)
+    :cancel(route) => :cancel(route)
+    :throw(switch) => :throw(switch)
+    :move(train) => {
+      from = try scene.trains.get(train)
+      :proceed(from, (try behavior.moves.get((from, scene.positions))).section)
+    }
+  }
+}
+
+// The sections in which the rules see a train.
+pub spec fn detected(junction: Layout, scene: Scene) -> [SectionId] {
+  scene.trains
+    .map(train => train.section)
+    .filter(id => junction.sections.get(id) is some(section) and section.is_detected)
+}
+
+pub spec fn panel(junction: Layout, scene: Scene) -> Panel {
+  Panel { positions: scene.positions, occupied: detected(junction, scene) }
+}
+
+pub spec fn with_settings(positions: [Position], settings: [Setting]) -> [Position] {
+  claim result.size == positions.size
+
+  last = settings.last() else return positions
+  earlier = with_settings(positions, settings[..settings.size - 1])
+  if last.switch < earlier.size {
+    earlier.with_item_at(last.switch, last.position)
+  } else {
+    earlier
+  }
+}
+
+// Where the trains and the switches are after an event that's granted.
+pub spec fn changed(junction: Layout, behavior: Behavior, scene: Scene, event: Event) -> Scene? {
+  match event {
+    :set(id) => {
+      route = try junction.routes.get(id)
+      Scene { ..scene, positions: with_settings(scene.positions, route.settings) }
+    }
+    :cancel(_) => scene
+    :throw(switch) => {
+      other: Position = if (try scene.positions.get(switch)) == :normal {
+        :reverse
+      } else {
+        :normal
+      }
+
+      Scene { ..scene, positions: scene.positions.with_item_at(switch, other) }
+    }
+    :move(train) => {
+      to = try behavior.moves.get((try scene.trains.get(train), scene.positions))
+      Scene { ..scene, trains: scene.trains.with_item_at(train, to) }
+    }
+  }
+}
+
+// The old rules' locks after a request, or none if they refuse it or aren't in charge.
+pub spec fn old_answer(
+  junction: Layout,
+  behavior: Behavior,
+  state: State,
+  request: Request,
+) -> Relays? {
+  behavior.grants.get((try state.relays, detected(junction, state.scene), request))
+}
+
+// The same, from the new rules.
+pub spec fn new_answer(junction: Layout, state: State, request: Request) -> Locks? {
+  (try state.locks).decide(junction, panel(junction, state.scene), request)
+}
+
+// An event happens if either set of rules grants it, and only those that do stay in charge.
+pub spec fn state_after(
+  junction: Layout,
+  behavior: Behavior,
+  state: State,
+  event: Event,
+) -> State? {
+  request = try asked(behavior, state.scene, event)
+  relays = old_answer(junction, behavior, state, request)
+  locks = new_answer(junction, state, request)
+  if relays is none and locks is none { return none }
+  State { scene: try changed(junction, behavior, state.scene, event), relays, locks }
+}
+
+pub spec fn moved_train(event: Event) -> TrainId? {
+  if event is :move(train) { train } else { none }
+}
+
+// True if the event happens in this state, and has this trouble.
+pub spec fn has_trouble(
+  junction: Layout,
+  behavior: Behavior,
+  state: State,
+  event: Event,
+  trouble: Trouble,
+) -> Bool {
+  after = state_after(junction, behavior, state, event) else return false
+  (old_grants, new_grants) = (after.relays is not none, after.locks is not none)
+  old_grants == (trouble.rules != :new_only)
+    and new_grants == (trouble.rules != :old_only)
+    and match trouble.problem {
+      :danger(danger) =>
+        safety.is_danger(junction, state.scene, after.scene, moved_train(event), danger)
+      :disagreement(request) => state.relays is not none
+        and state.locks is not none
+        and old_grants != new_grants
+        and request == asked(behavior, state.scene, event)
+    }
+}
+
+// True if `outcome` tells just what the event does in this state.
+pub spec fn is_outcome(
+  junction: Layout,
+  behavior: Behavior,
+  state: State,
+  event: Event,
+  outcome: Step?,
+) -> Bool {
+  step = outcome else return state_after(junction, behavior, state, event) is none
+  state_after(junction, behavior, state, event) == step.after
+    and step.dangers.is_empty()
+      == safety.is_harmless(junction, state.scene, step.after.scene, moved_train(event))
+    and every trouble: Trouble {
+      step.has(trouble) == has_trouble(junction, behavior, state, event, trouble)
+    }
+}
