@@ -55,6 +55,8 @@ data Exploration { search: Search<State>, sightings: Map<Trouble, Sighting> }
 fn explore(railroad: Railroad, events: [Event], max_states: Size?) -> Exploration {
   claim any Railroad.start(_) returned start { result.search.states.key_at(0) == start }
 
+  claim every state in result.search.states { state.keeps_routes_apart(railroad.junction) }
+
   // Each state that counts as examined had every event played in it.
   claim every id in 0..result.search.examined {
     any Railroad.play(_, state, played) returned _ {
@@ -71,6 +73,8 @@ fn explore(railroad: Railroad, events: [Event], max_states: Size?) -> Exploratio
 
   var search = Search.new(railroad.start()), sightings = Map<Trouble, Sighting>()
   while not search.is_finished() and max_states != search.examined and tasks.yield_now() {
+    invariant every state in search.states { state.keeps_routes_apart(railroad.junction) }
+
     steps = railroad.play(search.next(), events)
     note_troubles(edit sightings, search.examined, steps)
     search.record(successors(steps))
@@ -112,7 +116,11 @@ fn note_troubles(edit sightings: Map<Trouble, Sighting>, from: Size, steps: [Ste
 fn successors(take steps: List<Step?>) -> List<State?> {
   claim result.size == (old steps).size
   claim every at, step in old steps {
-    if step is some(it) and it.dangers.is_empty() { result[at] == it.after }
+    if step is some(it) and it.dangers.is_empty() {
+      result[at] == it.after
+    } else {
+      result[at] is none
+    }
   }
 
   var states = List<State?>()

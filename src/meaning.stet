@@ -63,6 +63,10 @@ pub spec fn panel(junction: Layout, scene: Scene) -> Panel {
 
 pub spec fn with_settings(positions: [Position], settings: [Setting]) -> [Position] {
   claim result.size == positions.size
+  claim every id, position in result {
+    position == positions[id]
+      or any setting in settings { setting.switch == id and setting.position == position }
+  }
 
   last = settings.last() else return positions
   earlier = with_settings(positions, settings[..settings.size - 1])

@@ -34,6 +34,11 @@ pub fn State.rules(self) -> Rules {
   if @locks is none { :old_only } else if @relays is none { :new_only } else { :both }
 }
 
+// The new rules haven't locked two routes that need the same track.
+pub spec fn State.keeps_routes_apart(self, junction: Layout) -> Bool {
+  if @locks is some(locks) { locks.is_safe(junction) }
+}
+
 pub spec fn Step.has(self, trouble: Trouble) -> Bool {
   trouble.rules == @after.rules() and match trouble.problem {
     :danger(danger) => @dangers.has(danger)
@@ -64,6 +69,7 @@ pub fn Railroad.new(take junction: Layout) -> Railroad {
 
 // At the start every switch is normal, and no route is set.
 pub fn Railroad.start(self) -> State {
+  claim result.keeps_routes_apart(@junction)
   claim every behavior: Behavior {
     if answers_as(behavior) { result == meaning.start(@junction, behavior) }
   }
@@ -100,7 +106,13 @@ pub fn all_events(junction: Layout) -> List<Event> {
 
 // Tries each event by itself from the same state. An event that nobody grants gives none.
 pub fn Railroad.play(self, state: State, events: [Event]) -> List<Step?> {
+  proved require state.keeps_routes_apart(@junction)
   claim result.size == events.size
+  claim every outcome in result {
+    if outcome is some(step) {
+      step.after.keeps_routes_apart(@junction) and spares_switches(@junction, state, step.after)
+    }
+  }
 
   // Each step follows from the two sets of rules and from its event, and has just its troubles.
   claim every behavior: Behavior {
@@ -147,6 +159,12 @@ pub fn Railroad.play(self, state: State, events: [Event]) -> List<Step?> {
   var steps = List<Step?>()
   for at, event in events {
     invariant steps.size == at and old_answers.size == given.size
+    invariant every outcome in steps {
+      if outcome is some(step) {
+        step.after.keeps_routes_apart(@junction) and spares_switches(@junction, state, step.after)
+      }
+    }
+
     invariant every later in at..events.size { old_answers[later] == given[later] }
     invariant every behavior: Behavior {
       if answers_as(behavior) {
@@ -166,6 +184,16 @@ pub fn Railroad.play(self, state: State, events: [Event]) -> List<Step?> {
   }
 
   steps
+}
+
+// If the new rules granted a change, it moved no switch that they had locked or saw a train on.
+pub spec fn spares_switches(junction: Layout, before: State, after: State) -> Bool {
+  if after.locks is none { return true }
+  locks = before.locks else return false
+  every switch: SectionId {
+    before.scene.positions.get(switch) == after.scene.positions.get(switch)
+      or locks.is_free(junction, meaning.panel(junction, before.scene), switch)
+  }
 }
 
 spec fn are_destinations(behavior: Behavior, scene: Scene, destinations: [Place]) -> Bool {
@@ -221,6 +249,14 @@ fn scene_after(junction: Layout, take scene: Scene, event: Event, destinations: 
     if are_destinations(behavior, old scene, destinations) {
       meaning.changed(junction, behavior, old scene, event) == result
     }
+  }
+
+  claim every switch: SectionId {
+    result.positions.get(switch) == (old scene).positions.get(switch)
+      or event == :throw(switch)
+      or (event is :set(route) and any setting in junction.routes[route].settings {
+        setting.switch == switch and setting.position != (old scene).positions.get(switch)
+      })
   }
 
   match event {

@@ -13,6 +13,8 @@ pub fn Turn.troubles(self) -> List<Trouble> { @step?.troubles() else [] }
 pub fn play(railroad: Railroad, events: [Event]) -> List<Turn> {
   var state = railroad.start(), turns = List<Turn>()
   for event in events {
+    invariant state.keeps_routes_apart(railroad.junction)
+
     outcome = railroad.play(state, [event])[0]
     turns.push(Turn { event, before: state.scene, step: outcome })
     step = outcome else continue

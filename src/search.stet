@@ -83,6 +83,8 @@ pub fn Search.record(edit self, take successors: List<S?>) {
     if successor is some(state) { @states.has(state) }
   }
 
+  claim every id in old @states.size..@states.size { (old successors).has(@states.key_at(id)) }
+
   // The edges say just what the caller said.
   claim @edges[old @examined].size == (old successors).size
   claim every choice, successor in old successors {
