@@ -1,5 +1,7 @@
 // Explores every state that a junction can reach, and finds the shortest way to each trouble.
 import tasks
+import ./layout { Layout }
+import ./meaning { answers_as, Behavior, causes }
 import ./railroad { all_events, Event, Railroad, State, Step, Trouble }
 import ./replay { Turn }
 import ./search { Search }
@@ -18,6 +20,8 @@ pub type Verdict = passed | failed | unfinished
 // The old module gave one answer in the search, and another in the replay.
 pub data DidNotReplay { events: List<Event> }
 
+pub spec fn Finding.events(self) -> [Event] { @turns.map(turn => turn.event) }
+
 pub fn Survey.verdict(self) -> Verdict {
   claim (result == :passed) == (@findings.is_empty() and @unexamined == 0)
   claim (result == :failed) == (not @findings.is_empty())
@@ -35,16 +39,44 @@ pub fn survey(railroad: Railroad, max_states: Size? = none) -> Survey {
     }
   }
 
+  // Each sequence has been replayed, with no event refused, and that ended in its trouble.
+  claim if succeeds {
+    every finding in result.findings { is_replayed(railroad.junction, finding) }
+  }
+
+  // It really causes that trouble, so by the claim on `replay.play`, every later replay does too.
+  claim every behavior: Behavior {
+    if succeeds and answers_as(behavior) {
+      every finding in result.findings {
+        causes(railroad.junction, behavior, finding.events(), finding.trouble)
+      }
+    }
+  }
+
   events = all_events(railroad.junction)
   found = explore(railroad, events, max_states)
   var findings = List<Finding>()
   for trouble, sighting in found.sightings {
+    invariant every finding in findings { is_replayed(railroad.junction, finding) }
+    invariant every behavior: Behavior {
+      if answers_as(behavior) {
+        every finding in findings {
+          causes(railroad.junction, behavior, finding.events(), finding.trouble)
+        }
+      }
+    }
+
     choices = found.search.path_to(sighting.from) + [sighting.choice]
     findings.push(confirm(railroad, trouble, choices.map(choice => events[choice]), sighting.step))
   }
 
   examined = found.search.examined
   Survey { findings, examined, unexamined: found.search.links.size - examined }
+}
+
+spec fn is_replayed(junction: Layout, finding: Finding) -> Bool {
+  meaning.are_events(junction, finding.events())
+    and replay.ends_in(finding.turns, finding.events(), finding.trouble)
 }
 
 // Where a trouble was first seen: in which state, after which of the events, and in what step.
@@ -56,6 +88,8 @@ fn explore(railroad: Railroad, events: [Event], max_states: Size?) -> Exploratio
   claim any Railroad.start(_) returned start { result.search.states.key_at(0) == start }
 
   claim every state in result.search.states { state.keeps_routes_apart(railroad.junction) }
+
+  claim every trouble, sighting in result.sightings { sighting.step.has(trouble) }
 
   // Each state that counts as examined had every event played in it.
   claim every id in 0..result.search.examined {
@@ -73,6 +107,7 @@ fn explore(railroad: Railroad, events: [Event], max_states: Size?) -> Exploratio
 
   var search = Search.new(railroad.start()), sightings = Map<Trouble, Sighting>()
   while not search.is_finished() and max_states != search.examined and tasks.yield_now() {
+    invariant every trouble, sighting in sightings { sighting.step.has(trouble) }
     invariant every state in search.states { state.keeps_routes_apart(railroad.junction) }
 
     steps = railroad.play(search.next(), events)
@@ -99,6 +134,10 @@ spec fn lead_within(steps: [Step?], states: Set<State>) -> Bool {
 // that both sets of rules have allowed isn't noted again for either set alone.
 fn note_troubles(edit sightings: Map<Trouble, Sighting>, from: Size, steps: [Step?]) {
   claim sightings.is_empty() == ((old sightings).is_empty() and are_untroubled(steps))
+  claim every trouble, sighting in sightings {
+    (old sightings).get(trouble) == sighting
+      or (sighting.from == from and sighting.step.has(trouble))
+  }
 
   for choice, outcome in steps {
     step = outcome else continue
@@ -135,6 +174,17 @@ fn successors(take steps: List<Step?>) -> List<State?> {
 
 // Plays the events again from the start, so that only a sequence that replays is ever shown.
 fn confirm(railroad: Railroad, trouble: Trouble, events: [Event], expected: Step) -> Finding {
+  proved require expected.has(trouble) and meaning.are_events(railroad.junction, events)
+  claim if succeeds {
+    result.trouble == trouble
+      and result.events() == events
+      and is_replayed(railroad.junction, result)
+  }
+
+  claim every behavior: Behavior {
+    if succeeds and answers_as(behavior) { causes(railroad.junction, behavior, events, trouble) }
+  }
+
   turns = replay.play(railroad, events)
   all_granted = turns.size == events.size and turns.all(turn => turn.step is not none)
   if not all_granted or turns[turns.size - 1].step != expected { fail DidNotReplay { events } }

@@ -14,7 +14,7 @@ pub spec data Behavior {
   idle: Relays,
   moves: SpecMap<(Place, List<Position>), Place>,
   grants: SpecMap<(Relays, List<SectionId>, Request), Relays>,  // A refusal has no entry.
-}
+} where idle.size <= Size.max_items()
 
 // Every answer so far is the table's. Some table always fits, unless the old module has given two
 // different answers to one question.
@@ -24,7 +24,7 @@ pub spec fn answers_as(behavior: Behavior) -> Bool {
       behavior.moves.get((train, positions)) == to
     })
     and every Yard.decide(_, relays, occupied, requests) returned answers {
-      every at, request in requests {
+      answers.size == requests.size and every at, request in requests {
         answers[at] == behavior.grants.get((relays, occupied, request))
       }
     }
@@ -171,4 +171,46 @@ pub spec fn is_outcome(
     and every trouble: Trouble {
       step.has(trouble) == has_trouble(junction, behavior, state, event, trouble)
     }
+}
+
+// True if a signaler or a driver could ask for this.
+pub spec fn is_event(junction: Layout, event: Event) -> Bool {
+  match event {
+    :set(route) | :cancel(route) => route < junction.routes.size
+    :move(train) => train < junction.trains.size
+    :throw(id) => junction.sections.get(id) is some(section)
+      and (section.west is :fork(_, _) or section.east is :fork(_, _))
+  }
+}
+
+pub spec fn are_events(junction: Layout, events: [Event]) -> Bool {
+  every event in events { is_event(junction, event) }
+}
+
+// Nothing follows an event that's refused or has a danger.
+pub spec fn next_state(junction: Layout, behavior: Behavior, state: State, event: Event) -> State? {
+  after = try state_after(junction, behavior, state, event)
+  if safety.is_harmless(junction, state.scene, after.scene, moved_train(event)) {
+    after
+  } else {
+    none
+  }
+}
+
+// The state that these events lead to from the start.
+pub spec fn reached(junction: Layout, behavior: Behavior, events: [Event]) -> State? {
+  last = events.last() else return start(junction, behavior)
+  next_state(junction, behavior, try reached(junction, behavior, events[..events.size - 1]), last)
+}
+
+// True if these events can all happen from the start, and the last of them has this trouble.
+pub spec fn causes(
+  junction: Layout,
+  behavior: Behavior,
+  events: [Event],
+  trouble: Trouble,
+) -> Bool {
+  last = events.last() else return false
+  state = reached(junction, behavior, events[..events.size - 1]) else return false
+  are_events(junction, events) and has_trouble(junction, behavior, state, last, trouble)
 }

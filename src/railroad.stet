@@ -84,13 +84,9 @@ pub fn Railroad.start(self) -> State {
 
 // Returns everything that a signaler or a driver could ask for.
 pub fn all_events(junction: Layout) -> List<Event> {
-  claim every route in 0..junction.routes.size {
-    result.has(:set(route)) and result.has(:cancel(route))
-  }
-
-  claim every train in 0..junction.trains.size { result.has(:move(train)) }
-  claim every id, section in junction.sections {
-    if section.is_switch() { result.has(:throw(id)) }
+  claim meaning.are_events(junction, result)
+  claim every event: Event {
+    if meaning.is_event(junction, event) { result.has(event) }
   }
 
   var events = List<Event>()
@@ -101,6 +97,15 @@ pub fn all_events(junction: Layout) -> List<Event> {
   }
 
   for route in 0..junction.routes.size { events.push(:cancel(route)) }
+  prove every route in 0..junction.routes.size {
+    events.has(:set(route)) and events.has(:cancel(route))
+  }
+
+  prove every train in 0..junction.trains.size { events.has(:move(train)) }
+  prove every id, section in junction.sections {
+    if section.is_switch() { events.has(:throw(id)) }
+  }
+
   events
 }
 

@@ -1,6 +1,7 @@
 // Reads a list of events, and plays it from the start.
 import ./layout { Layout }
 import ./lines { Line }
+import ./meaning { answers_as, are_events, Behavior, causes }
 import ./railroad { Event, Railroad, Step, Trouble }
 import ./safety { Scene }
 
@@ -9,16 +10,63 @@ pub data Turn { event: Event, before: Scene, step: Step? }
 
 pub fn Turn.troubles(self) -> List<Trouble> { @step?.troubles() else [] }
 
+// True if there's a turn for each of the events, none was refused, and the last has this trouble.
+pub spec fn ends_in(turns: [Turn], events: [Event], trouble: Trouble) -> Bool {
+  turns.size == events.size
+    and (every at, turn in turns { turn.event == events[at] and turn.step is not none })
+    and turns.last() is some(last)
+    and last.step is some(step)
+    and step.has(trouble)
+}
+
 // Stops after a danger, since nobody can say where the trains are after that.
 pub fn play(railroad: Railroad, events: [Event]) -> List<Turn> {
+  claim result.size <= events.size and every at, turn in result { turn.event == events[at] }
+
+  // A replay ends in a trouble exactly when its events cause that trouble.
+  claim every behavior: Behavior {
+    if answers_as(behavior) and are_events(railroad.junction, events) {
+      every trouble: Trouble {
+        ends_in(result, events, trouble) == causes(railroad.junction, behavior, events, trouble)
+      }
+    }
+  }
+
   var state = railroad.start(), turns = List<Turn>()
-  for event in events {
+  for at, event in events {
     invariant state.keeps_routes_apart(railroad.junction)
+    invariant turns.size == at and every done, turn in turns { turn.event == events[done] }
+    invariant every behavior: Behavior {
+      if answers_as(behavior) {
+        meaning.reached(railroad.junction, behavior, events[..at])
+          == if turns.all(turn => turn.step is not none) { some(state) } else { none }
+      }
+    }
+
+    invariant every behavior: Behavior {
+      if answers_as(behavior) and are_events(railroad.junction, events) {
+        every trouble: Trouble {
+          ends_in(turns, events[..at], trouble)
+            == causes(railroad.junction, behavior, events[..at], trouble)
+        }
+      }
+    }
 
     outcome = railroad.play(state, [event])[0]
     turns.push(Turn { event, before: state.scene, step: outcome })
     step = outcome else continue
-    if not step.dangers.is_empty() { break }
+    if not step.dangers.is_empty() {
+      prove every behavior: Behavior {
+        if answers_as(behavior) {
+          every later in at + 1..events.size + 1 {
+            meaning.reached(railroad.junction, behavior, events[..later]) is none
+          }
+        }
+      }
+
+      break
+    }
+
     state = step.after
   }
 
