@@ -1,4 +1,6 @@
 // Explores every state that a junction can reach, and finds the shortest way to each trouble.
+part proofs/checker
+
 import tasks
 import ./layout { Layout }
 import ./meaning { answers_as, Behavior, causes }
@@ -53,11 +55,30 @@ pub fn survey(railroad: Railroad, max_states: Size? = none) -> Survey {
     }
   }
 
+  // No sequence causes that trouble in fewer events, even if the search was cut short.
+  claim every behavior: Behavior {
+    if succeeds and answers_as(behavior) {
+      every finding in result.findings { is_shortest(railroad.junction, behavior, finding) }
+    }
+  }
+
+  // A finished search reports whatever trouble any sequence causes, so a pass says that none does.
+  claim every behavior: Behavior {
+    if succeeds and answers_as(behavior) and result.unexamined == 0 {
+      reports_all(railroad.junction, behavior, result.findings)
+    }
+  }
+
   events = all_events(railroad.junction)
   found = explore(railroad, events, max_states)
   var findings = List<Finding>()
   for trouble, sighting in found.sightings {
     invariant every finding in findings { is_replayed(railroad.junction, finding) }
+    invariant every finding in findings { is_as_sighted(found, finding) }
+    invariant every seen, _ in found.sightings {
+      _rest.has(seen) or any finding in findings { finding.trouble == seen }
+    }
+
     invariant every behavior: Behavior {
       if answers_as(behavior) {
         every finding in findings {
@@ -70,6 +91,14 @@ pub fn survey(railroad: Railroad, max_states: Size? = none) -> Survey {
     findings.push(confirm(railroad, trouble, choices.map(choice => events[choice]), sighting.step))
   }
 
+  prove every behavior: Behavior {
+    if answers_as(behavior) {
+      is_complete_and_shortest(railroad.junction, behavior, found, findings)
+    }
+  } by {
+    findings_are_right(railroad.junction, behavior, found, findings)
+  }
+
   examined = found.search.examined
   Survey { findings, examined, unexamined: found.search.links.size - examined }
 }
@@ -79,17 +108,46 @@ spec fn is_replayed(junction: Layout, finding: Finding) -> Bool {
     and replay.ends_in(finding.turns, finding.events(), finding.trouble)
 }
 
+spec fn is_shortest(junction: Layout, behavior: Behavior, finding: Finding) -> Bool {
+  every events: List<Event> {
+    if causes(junction, behavior, events, finding.trouble) { finding.turns.size <= events.size }
+  }
+}
+
+// A finding under both sets of rules also stands for the same problem under either set alone.
+spec fn reports_all(junction: Layout, behavior: Behavior, findings: [Finding]) -> Bool {
+  every events: List<Event> {
+    every trouble: Trouble {
+      if causes(junction, behavior, events, trouble) {
+        any finding in findings {
+          (finding.trouble == trouble or finding.trouble == Trouble { ..trouble, rules: :both })
+            and finding.turns.size <= events.size
+        }
+      }
+    }
+  }
+}
+
 // Where a trouble was first seen: in which state, after which of the events, and in what step.
 data Sighting { from: Size, choice: Size, step: Step }
 
 data Exploration { search: Search<State>, sightings: Map<Trouble, Sighting> }
 
 fn explore(railroad: Railroad, events: [Event], max_states: Size?) -> Exploration {
+  proved require every event: Event {
+    if meaning.is_event(railroad.junction, event) { events.has(event) }
+  }
+
   claim any Railroad.start(_) returned start { result.search.states.key_at(0) == start }
 
   claim every state in result.search.states { state.keeps_routes_apart(railroad.junction) }
 
   claim every trouble, sighting in result.sightings { sighting.step.has(trouble) }
+
+  claim every _, sighting in result.sightings { sighting.from < result.search.examined }
+  claim every behavior: Behavior {
+    if answers_as(behavior) { is_thorough(railroad.junction, behavior, result) }
+  }
 
   // Each state that counts as examined had every event played in it.
   claim every id in 0..result.search.examined {
@@ -108,11 +166,35 @@ fn explore(railroad: Railroad, events: [Event], max_states: Size?) -> Exploratio
   var search = Search.new(railroad.start()), sightings = Map<Trouble, Sighting>()
   while not search.is_finished() and max_states != search.examined and tasks.yield_now() {
     invariant every trouble, sighting in sightings { sighting.step.has(trouble) }
+    invariant every _, sighting in sightings { sighting.from < search.examined }
+    invariant every behavior: Behavior {
+      if answers_as(behavior) {
+        is_thorough(railroad.junction, behavior, Exploration { search, sightings })
+      }
+    }
+
     invariant every state in search.states { state.keeps_routes_apart(railroad.junction) }
 
     steps = railroad.play(search.next(), events)
+    spec before = Exploration { search, sightings }
+    spec played = steps
     note_troubles(edit sightings, search.examined, steps)
     search.record(successors(steps))
+    prove has_recorded(before.search, search, played)
+    prove every behavior: Behavior {
+      if answers_as(behavior) {
+        is_thorough(railroad.junction, behavior, Exploration { search, sightings })
+      }
+    } by {
+      stays_thorough(
+        railroad.junction,
+        behavior,
+        before,
+        Exploration { search, sightings },
+        events,
+        played,
+      )
+    }
   }
 
   Exploration { search, sightings }
@@ -137,6 +219,11 @@ fn note_troubles(edit sightings: Map<Trouble, Sighting>, from: Size, steps: [Ste
   claim every trouble, sighting in sightings {
     (old sightings).get(trouble) == sighting
       or (sighting.from == from and sighting.step.has(trouble))
+  }
+
+  claim keeps_first(old sightings, sightings, from)
+  claim every outcome in steps {
+    if outcome is some(step) { is_noted(sightings, step) }
   }
 
   for choice, outcome in steps {

@@ -62,6 +62,11 @@ pub fn Search.new<S: Key>(take start: S) -> Search<S> {
 
 pub fn Search.is_finished(self) -> Bool { @examined == @links.size }
 
+// True if the search has found a state, in no more than this many choices.
+pub spec fn Search.is_within(self, state: S, depth: Int) -> Bool {
+  @states.position(state) is some(id) and @links[id].depth <= depth
+}
+
 // The state to examine next, whose number is `examined`.
 pub fn Search.next(self) -> read S {
   require not @is_finished()
@@ -84,6 +89,11 @@ pub fn Search.record(edit self, take successors: List<S?>) {
   }
 
   claim every id in old @states.size..@states.size { (old successors).has(@states.key_at(id)) }
+
+  claim @links[..old @links.size] == old @links
+  claim every successor in old successors {
+    if successor is some(state) { @is_within(state, @links[old @examined].depth + 1) }
+  }
 
   // The edges say just what the caller said.
   claim @edges[old @examined].size == (old successors).size
