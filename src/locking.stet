@@ -47,8 +47,16 @@ pub spec fn Locks.is_free(self, junction: Layout, panel: Panel, switch: SectionI
   }
 }
 
+// What the new rules should answer. It mustn't be merged with `decide`, which it checks.
+pub spec fn Locks.answer(self, junction: Layout, panel: Panel, request: Request) -> Locks? {
+  if @stages.size != junction.routes.size or not @grants(junction, panel, request) { return none }
+  Locks {
+    stages: range_list(0, @stages.size).map(id => stage_after(junction, id, @stages[id], request)),
+  }
+}
+
 // The table of events in README.md.
-pub spec fn Locks.grants(self, junction: Layout, panel: Panel, request: Request) -> Bool {
+spec fn Locks.grants(self, junction: Layout, panel: Panel, request: Request) -> Bool {
   match request {
     :set(id) => junction.routes.get(id) is some(route) and @has_room(junction, panel, route)
     :cancel(id) => @stages.get(id) == Stage.cleared
@@ -58,7 +66,7 @@ pub spec fn Locks.grants(self, junction: Layout, panel: Panel, request: Request)
   }
 }
 
-pub spec fn Locks.has_room(self, junction: Layout, panel: Panel, route: Route) -> Bool {
+spec fn Locks.has_room(self, junction: Layout, panel: Panel, route: Route) -> Bool {
   (every id, stage in @stages {
     stage == :idle or are_apart(junction, route, junction.routes[id])
   })
@@ -72,7 +80,7 @@ pub spec fn Locks.has_room(self, junction: Layout, panel: Panel, route: Route) -
 }
 
 // A route stays locked until it's canceled, or a train has passed its signal and one then arrives.
-pub spec fn stage_after(junction: Layout, id: RouteId, stage: Stage, request: Request) -> Stage {
+spec fn stage_after(junction: Layout, id: RouteId, stage: Stage, request: Request) -> Stage {
   route = junction.routes.get(id) else return stage
   match request {
     :set(other) => if other == id { :cleared } else { stage }
@@ -89,12 +97,7 @@ pub spec fn stage_after(junction: Layout, id: RouteId, stage: Stage, request: Re
 // Returns the locks after a request that's granted, or none if it's refused.
 pub fn Locks.decide(self, junction: Layout, panel: Panel, request: Request) -> Locks? {
   claim if @is_safe(junction) and result is some(after) { after.is_safe(junction) }
-  claim if @is_safe(junction) { (result is not none) == @grants(junction, panel, request) }
-  claim if @is_safe(junction) and result is some(after) {
-    every id, stage in @stages {
-      after.stages[id] == stage_after(junction, id, stage, request)
-    }
-  }
+  claim if @is_safe(junction) { result == @answer(junction, panel, request) }
 
   // A route is never set into a train that the rules can see.
   claim if result is not none and request is :set(id) {

@@ -1,7 +1,7 @@
 // What an event means, for claims to speak of. Nothing here is built into the program.
 //
 // It's written from README.md, and mustn't be merged with the code in railroad.stet that it checks.
-// It calls the new rules, which have claims of their own, and takes the old module as it finds it.
+// The new rules are as locking.stet specifies them, and it takes the old module as it finds it.
 import ./layout { Layout, Place, Position, SectionId, Setting, TrainId }
 import ./locking { Locks, Panel }
 import ./old_module { Relays, Yard }
@@ -113,7 +113,7 @@ pub spec fn old_answer(
 
 // The same, from the new rules.
 pub spec fn new_answer(junction: Layout, state: State, request: Request) -> Locks? {
-  (try state.locks).decide(junction, panel(junction, state.scene), request)
+  (try state.locks).answer(junction, panel(junction, state.scene), request)
 }
 
 // An event happens if either set of rules grants it, and only those that do stay in charge.
