@@ -6,6 +6,7 @@ import ./layout { Layout }
 import ./meaning { answers_as, Behavior, causes }
 import ./railroad { all_events, Event, Railroad, State, Step, Trouble }
 import ./replay { Turn }
+import ./safety
 import ./search { Search }
 
 // A trouble, and the replay whose last turn causes it.
@@ -69,6 +70,13 @@ pub fn survey(railroad: Railroad, max_states: Size? = none) -> Survey {
     }
   }
 
+  // The harm, told with no word of troubles or findings.
+  claim every behavior: Behavior {
+    if succeeds and answers_as(behavior) and result.verdict() == :passed {
+      is_safe_and_agreed(railroad.junction, behavior)
+    }
+  }
+
   events = all_events(railroad.junction)
   found = explore(railroad, events, max_states)
   var findings = List<Finding>()
@@ -99,6 +107,14 @@ pub fn survey(railroad: Railroad, max_states: Size? = none) -> Survey {
     findings_are_right(railroad.junction, behavior, found, findings)
   }
 
+  prove every behavior: Behavior {
+    if answers_as(behavior) and found.search.is_finished() and found.sightings.is_empty() {
+      is_safe_and_agreed(railroad.junction, behavior)
+    }
+  } by {
+    pass_is_safe(railroad.junction, behavior, found)
+  }
+
   examined = found.search.examined
   Survey { findings, examined, unexamined: found.search.links.size - examined }
 }
@@ -126,6 +142,25 @@ spec fn reports_all(junction: Layout, behavior: Behavior, findings: [Finding]) -
       }
     }
   }
+}
+
+// Whatever has happened so far, both sets of rules grant the same events, and those are harmless.
+spec fn is_safe_and_agreed(junction: Layout, behavior: Behavior) -> Bool {
+  every events: List<Event> {
+    if meaning.are_events(junction, events)
+        and meaning.reached(junction, behavior, events) is some(state) {
+      every event: Event {
+        if meaning.is_event(junction, event) { goes_well(junction, behavior, state, event) }
+      }
+    }
+  }
+}
+
+spec fn goes_well(junction: Layout, behavior: Behavior, state: State, event: Event) -> Bool {
+  after = meaning.state_after(junction, behavior, state, event) else return true
+  after.relays is not none
+    and after.locks is not none
+    and safety.is_harmless(junction, state.scene, after.scene, meaning.moved_train(event))
 }
 
 // Where a trouble was first seen: in which state, after which of the events, and in what step.

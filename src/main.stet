@@ -55,10 +55,17 @@ fn read_input<T: Owned>(file: cli.File?, parse: fn(Str) -> T fails Mistake) -> T
 
 fn read_layout(file: cli.File) -> Layout { read_input(file, text => notation.parse(text)) }
 
-fn check_layout(options: Check) -> Report {
-  claim if succeeds and result.exit == :no_trouble {
-    any checker.survey(_, _) returned survey { survey.verdict() == :passed }
+// The layout that was read from the named file was surveyed, and passed.
+spec fn has_passed(options: Check) -> Bool {
+  any read_layout(file) returned junction {
+    file == options.layout and any checker.survey(railroad, _) returned survey {
+      railroad.junction == junction and survey.verdict() == :passed
+    }
   }
+}
+
+fn check_layout(options: Check) -> Report {
+  claim if succeeds and result.exit == :no_trouble { has_passed(options) }
 
   junction = read_layout(options.layout)
   railroad = Railroad(junction)
@@ -97,6 +104,8 @@ fn replay_events(options: Replay) -> Report {
 }
 
 fn run(command: Command) -> Exit {
+  claim if succeeds and result.code == 0 and command is :check(options) { has_passed(options) }
+
   report = match command {
     :check(options) => check_layout(options)
     :replay(options) => replay_events(options)
@@ -110,6 +119,9 @@ fn run(command: Command) -> Exit {
 }
 
 fn main() -> u8 {
+  claim every run(_) returned exit { result == exit.code }
+  claim if run failed _ { result != 0 }
+
   command = cli.read<Command>("interlock") catch e { return cli.report(e) }
   exit = run(command) catch e {
     return io.report(e.exit.code, "interlock: {system.unquoted_line(e.message)}")

@@ -114,6 +114,33 @@ pub spec fn trains_are_apart(junction: Layout, scene: Scene) -> Bool {
   }
 }
 
+// No harm is left out of the kinds of Danger.
+pub proof fn harm_is_a_danger(junction: Layout, before: Scene, after: Scene, mover: TrainId?) {
+  require if mover is some(train) { train < before.trains.size and train < after.trains.size }
+  require every danger: Danger { not is_danger(junction, before, after, mover, danger) }
+  claim is_harmless(junction, before, after, mover)
+
+  if mover is some(train) {
+    prove not is_danger(
+      junction,
+      before,
+      after,
+      mover,
+      :off_track(before.trains[train], after.trains[train]),
+    )
+  }
+
+  prove every train in before.trains {
+    not is_danger(junction, before, after, mover, :switch_under_train(train.section))
+  }
+
+  prove every a in after.trains {
+    every b in after.trains {
+      not is_danger(junction, before, after, mover, :collision(a.section, b.section))
+    }
+  }
+}
+
 fn off_track(junction: Layout, before: Scene, after: Scene, mover: TrainId?) -> List<Danger> {
   train = mover else return []
   (from, to) = (before.trains[train], after.trains[train])

@@ -207,3 +207,74 @@ proof fn findings_are_right(
     no_trouble_is_missed(junction, behavior, found, events, trouble)
   }
 }
+
+// Whatever goes wrong while both sets of rules are in charge has a name among the troubles.
+proof fn harm_is_a_trouble(junction: Layout, behavior: Behavior, state: State, event: Event) {
+  require state.relays is not none, state.locks is not none
+  require every trouble: Trouble {
+    not meaning.has_trouble(junction, behavior, state, event, trouble)
+  }
+
+  claim goes_well(junction, behavior, state, event)
+
+  if meaning.state_after(junction, behavior, state, event) is some(after)
+      and meaning.asked(behavior, state.scene, event) is some(request) {
+    prove not meaning.has_trouble(junction, behavior, state, event, Trouble {
+      problem: :disagreement(request),
+      rules: after.rules(),
+    })
+
+    prove after.rules() == :both
+    prove every danger: safety.Danger {
+      not safety.is_danger(junction, state.scene, after.scene, meaning.moved_train(event), danger)
+    } by {
+      prove not meaning.has_trouble(junction, behavior, state, event, Trouble {
+        problem: :danger(danger),
+        rules: :both,
+      })
+    }
+
+    safety.harm_is_a_danger(junction, state.scene, after.scene, meaning.moved_train(event))
+  }
+}
+
+proof fn all_goes_well(junction: Layout, behavior: Behavior, found: Exploration, events: [Event]) {
+  require is_thorough(junction, behavior, found), meaning.are_events(junction, events)
+  require found.search.examined == found.search.links.size, found.sightings.is_empty()
+  claim if meaning.reached(junction, behavior, events) is some(state) {
+    every event: Event {
+      if meaning.is_event(junction, event) { goes_well(junction, behavior, state, event) }
+    }
+  }
+
+  if events.size > 0 {
+    all_goes_well(junction, behavior, found, events[..events.size - 1])
+  }
+
+  no_state_is_missed(junction, behavior, found, events)
+  if meaning.reached(junction, behavior, events) is some(state) {
+    prove state.relays is not none and state.locks is not none
+    prove every event: Event {
+      if meaning.is_event(junction, event) { goes_well(junction, behavior, state, event) }
+    } by {
+      harm_is_a_trouble(junction, behavior, state, event)
+    }
+  }
+}
+
+proof fn pass_is_safe(junction: Layout, behavior: Behavior, found: Exploration) {
+  require is_thorough(junction, behavior, found)
+  require found.search.examined == found.search.links.size, found.sightings.is_empty()
+  claim is_safe_and_agreed(junction, behavior)
+
+  prove every events: List<Event> {
+    if meaning.are_events(junction, events)
+        and meaning.reached(junction, behavior, events) is some(state) {
+      every event: Event {
+        if meaning.is_event(junction, event) { goes_well(junction, behavior, state, event) }
+      }
+    }
+  } by {
+    all_goes_well(junction, behavior, found, events)
+  }
+}
