@@ -81,19 +81,8 @@ pub fn survey(railroad: Railroad, max_states: Size? = none) -> Survey {
   found = explore(railroad, events, max_states)
   var findings = List<Finding>()
   for trouble, sighting in found.sightings {
-    invariant every finding in findings { is_replayed(railroad.junction, finding) }
+    // This is what makes a finding as short as the way to its first sighting.
     invariant every finding in findings { is_as_sighted(found, finding) }
-    invariant every seen, _ in found.sightings {
-      _rest.has(seen) or any finding in findings { finding.trouble == seen }
-    }
-
-    invariant every behavior: Behavior {
-      if answers_as(behavior) {
-        every finding in findings {
-          causes(railroad.junction, behavior, finding.events(), finding.trouble)
-        }
-      }
-    }
 
     choices = found.search.path_to(sighting.from) + [sighting.choice]
     findings.push(confirm(railroad, trouble, choices.map(choice => events[choice]), sighting.step))

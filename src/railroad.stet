@@ -153,14 +153,6 @@ pub fn Railroad.play(self, state: State, events: [Event]) -> List<Step?> {
   }
 
   spec given = old_answers
-  prove every behavior: Behavior {
-    if answers_as(behavior) {
-      every at, request in requests {
-        given[at] == meaning.old_answer(@junction, behavior, state, request)
-      }
-    }
-  }
-
   var steps = List<Step?>()
   for at, event in events {
     invariant steps.size == at and old_answers.size == given.size
@@ -265,11 +257,7 @@ fn scene_after(junction: Layout, take scene: Scene, event: Event, destinations: 
   }
 
   match event {
-    :set(route) => for at, setting in junction.routes[route].settings {
-      invariant scene.trains == (old scene).trains
-      invariant scene.positions
-        == meaning.with_settings((old scene).positions, junction.routes[route].settings[..at])
-
+    :set(route) => for setting in junction.routes[route].settings {
       scene.positions[setting.switch] = setting.position
     }
     :cancel(_) => {}

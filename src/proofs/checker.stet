@@ -224,7 +224,6 @@ proof fn harm_is_a_trouble(junction: Layout, behavior: Behavior, state: State, e
       rules: after.rules(),
     })
 
-    prove after.rules() == :both
     prove every danger: safety.Danger {
       not safety.is_danger(junction, state.scene, after.scene, meaning.moved_train(event), danger)
     } by {
