@@ -66,6 +66,15 @@ fn expect_same_as_model(junction: layout.Layout) {
 
 fn expect_model_agrees(junction: layout.Layout, result: Survey) {
   expect result.unexamined == 0
+
+  // Shorter sequences come first, and no trouble is shown again, or after it was for both rules.
+  expect result.findings.map(finding => finding.turns.size).is_sorted()
+  for at, finding in result.findings {
+    earlier = result.findings[..at].map(it => it.trouble)
+    expect not earlier.has(finding.trouble)
+    expect not earlier.has(Trouble { ..finding.trouble, rules: :both })
+  }
+
   for rules in [railroad.Rules.old_only, railroad.Rules.new_only] {
     dangers =
       shortest(result, it => it.problem is :danger(_) and (it.rules == :both or it.rules == rules))

@@ -82,6 +82,23 @@ test "a train that's sent off the layout is reported" {
   }
 }
 
+// The real old module only ever disagrees about setting a route.
+test "a disagreement about a throw, a move or a cancel is reported too" {
+  (event, old_grants, headline) = each(
+    ("throw P", false, "the new rules grant a throw of switch P, and the old rules refuse"),
+    ("move Shunter", true, "the old rules grant a move from Yard to P, and the new rules refuse"),
+    (
+      "cancel To-Siding",
+      true,
+      "the old rules grant the canceling of route To-Siding, and the new rules refuse",
+    ),
+  )
+  relays: old_module.Relays = [0, 0]
+  OldModule.decide.answer_next([if old_grants { some(relays) } else { none }])
+  result = interlock("replay layout events", samples.text("wrong-switch"), event)
+  expect result.code == 1 and result.output.lines().last() == "DISAGREEMENT: {headline}"
+}
+
 test "input that can't be used is refused, with its file and line" {
   expect interlock("replay layout events", "track A\ntrain 1 at B facing east")
     == Run { code: 2, output: "interlock: layout:2: there's no section named B" }

@@ -35,6 +35,12 @@ grep '^ ' out > events
 expect_exit 1 "$PROGRAM" replay "$samples/short-route.txt" < events
 expect_text 'trains Red and Blue collide in Platform'
 
+# A pass whose report is lost mustn't exit as a pass.
+if [ -w /dev/full ]; then
+  expect_exit 4 sh -c '"$0" check "$1" > /dev/full' "$PROGRAM" "$samples/crossover.txt"
+  expect_text 'the report is incomplete'
+fi
+
 separate_lines 6 > large
 expect_exit 0 "$PROGRAM" check large
 expect_text '(262,144 states)'
