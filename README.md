@@ -70,23 +70,45 @@ connected track, such as one through a switch that lies against it. A **disagree
 that only one set of rules grants. That set then carries on alone, to show where it leads.
 
 ## What's proved
-- A layout passes only if every event was played in every state that the search found, no step had
-  a danger or a disagreement, and every step led to a state that it found.
-- A step that's granted has a danger exactly when trains collide, a switch moves under one, or the
-  train that moved left the track, whichever rules allowed it and whatever the Rust module answered.
-- Given the two verdicts, a request is carried out exactly when either set of rules grants it, and
-  is a disagreement exactly when both are in charge and they differ.
-- The search's path to a state follows steps that were recorded, and no such path is shorter.
-- The new rules never lock two routes that share a section, cross, or want a switch both ways. They
-  never set a route into a train that they're shown, or move a switch that's locked or has one.
+The proofs start from the layout as it was read, and end at the findings and the exit code.
+src/meaning.stet says what an event does, and the claims on `survey` in src/checker.stet use that.
+They don't say that a run ends, or that it doesn't crash.
+
+These hold whatever the Rust module answers, right or wrong, **as long as it always gives the same
+answer to the same question**.
+- An event happens exactly when a set of rules that's in charge grants it. The rules are shown just
+  the detected trains, and the event moves just its own train or switches, all of them.
+- `check` calls a layout passed only if no sequence of events, of any length, leads to a danger or a
+  disagreement. Apart from `--help`, it exits with 0 only then.
+- A search that finishes finds every trouble that any sequence causes, whichever rules allowed it.
+  A danger that's found under both sets of rules may stand for the same one under either alone.
+- Each sequence that's found causes its trouble, and no shorter one does, even if the search was
+  cut short. Every replay of those events ends in that trouble.
+
+These hold even if it doesn't.
+- A granted step's dangers are exactly its collisions, its switches that moved under a train, and a
+  move that left the track.
+- The verdict is a pass only if every state that was found was examined. A search that was cut short
+  and found nothing is called unfinished.
+- The new rules grant just what the table above says, and keep a route locked until it's canceled
+  or released. They also refuse a route that wants a held switch the other way, however that lies.
+- In every state that a search or a replay reaches, the new rules have no two routes locked that
+  share a signal or a section, cross, or want a switch both ways. No event that they grant sets a
+  route into a detected train, or moves a switch that they've locked or that has a detected train.
 
 ## What's checked on every run
-Each sequence is replayed from the start before it's shown, and has to end in the same step.
+- Each sequence is replayed from the start before it's shown. Every event has to be granted, and the
+  last has to be the same step as in the search. If not, there's no report, and the exit code is 4.
+- The Rust module has to give one answer for each request.
 
 ## What's only tested
-- The Rust module. A pass assumes that it always gives the same answer to the same question.
-- Reading a layout, looking up its crossings and switches, and the wording of a report.
-- What the rules are shown and asked, what a granted event changes, and that the new rules grant
-  all that they should.
-- That each trouble is named rightly and shown by its shortest sequence. These, and the point above,
-  are compared with a plain model, on the samples and on junctions with random faults.
+- The Rust module and src/old_module.rs: that they follow the table above, and repeat their answers.
+- Reading a layout or a list of events, the wording and the order of a report, and the exit code of
+  `replay`. Junctions that are drawn at random read back as they were written, and their printed
+  sequences replay.
+- That a search finishes unless it's cut short, that its sequences pass the check above, and so
+  that a safe layout does pass.
+
+The whole checker, with the real Rust module, is also compared with a separate plain model. That's
+done on the samples, on a fork with random faults, and on junctions that are drawn at random, with
+up to seven sections, four routes and three trains.
