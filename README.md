@@ -86,15 +86,15 @@ answer to the same question**.
   cut short. Every replay of those events ends in that trouble.
 
 These hold even if it doesn't.
-- A granted step's dangers are exactly its collisions, its switches that moved under a train, and a
-  move that left the track.
+- A step that's granted has a danger exactly when trains collide, a switch moves under one, or the
+  train that moved left the track.
 - The verdict is a pass only if every state that was found was examined. A search that was cut short
   and found nothing is called unfinished.
 - The new rules grant just what the table above says, and keep a route locked until it's canceled
   or released. They also refuse a route that wants a held switch the other way, however that lies.
 - In every state that a search or a replay reaches, the new rules have no two routes locked that
-  share a signal or a section, cross, or want a switch both ways. No event that they grant sets a
-  route into a detected train, or moves a switch that they've locked or that has a detected train.
+  share a signal or a section, cross, or want a switch both ways. They never set a route into a
+  train that they're shown, or move a switch that they've locked or that has a detected train.
 
 ## What's checked on every run
 - Each sequence is replayed from the start before it's shown. Every event has to be granted, and the
