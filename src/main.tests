@@ -261,3 +261,25 @@ test "the sequences for junctions that are drawn at random can be pasted into a 
     for it in replay_report(junction) { expect it.ending.has(it.headline) }
   }
 }
+
+// Does what README.md's `check | grep '^ ' | replay` does.
+fn replay_whole_report(junction: Str) -> Run {
+  report = interlock("check layout", junction).output
+  events = report.lines().filter(line => line.starts_with(" ")).join("\n")
+  interlock("replay layout events", junction, events)
+}
+
+test "the sequences of a report can be replayed together, each from the start" {
+  expect replay_whole_report(samples.text("needless-conflict")) == Run {
+    code: 1,
+    output: """
+        1. set West-Main  # signal W clears
+        2. set East-Loop  # signal E clears, P2 moves to reverse, granted by the new rules only
+      DISAGREEMENT: the new rules grant route East-Loop, and the old rules refuse
+
+        1. set East-Loop  # signal E clears, P2 moves to reverse
+        2. set West-Main  # signal W clears, granted by the new rules only
+      DISAGREEMENT: the new rules grant route West-Main, and the old rules refuse
+      """,
+  }
+}
