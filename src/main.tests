@@ -219,8 +219,9 @@ test "a sample passes once its fault is mended" {
   expect interlock("check layout", samples.text(name).replace(fault, mended)).code == 0
 }
 
-// A trouble's headline in a report, and what the replay of its sequence says after the last event.
-data Retelling { headline: Text, ending: List<Text> }
+// A trouble's headline in a report, the replay of its sequence, and what that says after the last
+// event.
+data Retelling { headline: Text, output: Text, ending: List<Text> }
 
 // As README.md does, this picks out the events by the space that their lines begin with.
 fn replay_report(junction: Str) -> List<Retelling> {
@@ -232,7 +233,8 @@ fn replay_report(junction: Str) -> List<Retelling> {
     expect replayed.code == 1 and told.filter(line => line.starts_with(" ")) == events.lines()
 
     last_event = told.find_last_where(line => line.starts_with(" ")) else panic("no events")
-    Retelling { headline, ending: told[last_event + 1..].map(line => "{line}") }
+    ending = told[last_event + 1..].map(line => "{line}")
+    Retelling { headline, output: replayed.output, ending }
   })
 }
 
@@ -250,7 +252,8 @@ test "a sequence of a hundred events or more can be pasted into a replay" {
     train 2 at T{length} facing west
     """
   headline = "DANGER under both sets of rules: trains 1 and 2 collide in T{length}"
-  expect replay_report(junction) == [Retelling { headline, ending: [headline] }]
+  [retelling] = replay_report(junction) else panic("there's one trouble")
+  expect retelling.headline == headline and retelling.ending == [headline]
 }
 
 // Here one event may cause several troubles, and the replay names them all.
@@ -282,4 +285,19 @@ test "the sequences of a report can be replayed together, each from the start" {
       DISAGREEMENT: the new rules grant route West-Main, and the old rules refuse
       """,
   }
+}
+
+test "a whole report replays to just what its sequences do, one at a time" {
+  set_time_limit(120s)
+  drawn = List.filled_by(40, seed => junctions.write(junctions.draw(seed)))
+  var with_several = 0
+  for junction in drawn + samples.names().map(name => samples.text(name)) {
+    retellings = replay_report(junction)
+    if retellings.is_empty() { continue }
+    if retellings.size > 1 { with_several += 1 }
+    expect replay_whole_report(junction)
+      == Run { code: 1, output: retellings.map(it => it.output).join("\n\n") }
+  }
+
+  expect with_several >= 10
 }
