@@ -23,7 +23,8 @@
   danger in the same place counts as one trouble, whichever trains are in it.
 - A danger that both sets of rules allow isn't shown again for one set alone, unless the search
   met it under that set first, by a sequence that is no longer.
-- Nothing is explored or replayed past a danger. A replay goes on past a refusal or a disagreement.
+- No sequence is explored or replayed past a danger. A replay goes on past a refusal or a
+  disagreement, and exits with 1 if any of its sequences has a trouble.
 - A search that found trouble and was cut short is FAILED, and also says that it's unfinished.
 - A layout with no train, or with trains that start in each other's way, is refused. So is a section
   that forks more than once. A route that doesn't match the track is accepted, and then checked.

@@ -19,6 +19,7 @@ FAILED: 1 danger and 0 disagreements. Every reachable state was examined (3 stat
 ```
 
 To replay a sequence, pass its lines as they're printed, in a file or on standard input.
+Each line that's numbered `1.` begins again from the start, so a whole report replays at once.
 
     tmp/main check samples/short-route.txt | grep '^ ' | tmp/main replay samples/short-route.txt
 

@@ -94,13 +94,17 @@ table exit_for(verdict: checker.Verdict) -> Exit {
 
 fn replay_events(options: Replay) -> Report {
   junction = read_layout(options.layout)
-  events = read_input(options.events, text => replay.parse(junction, text))
-  turns = replay.play(Railroad(junction), events)
-  has_trouble = turns.any(turn => not turn.troubles().is_empty())
-  Report {
-    lines: wording.replay_report(junction, turns, unplayed: events.size - turns.size),
-    exit: if has_trouble { :trouble } else { :no_trouble },
+  sequences = read_input(options.events, text => replay.parse(junction, text))
+  railroad = Railroad(junction)
+  var report = Report { lines: [], exit: :no_trouble }
+  for at, events in sequences {
+    turns = replay.play(railroad, events)
+    if at > 0 { report.lines.push("") }
+    report.lines.append(wording.replay_report(junction, turns, unplayed: events.size - turns.size))
+    if turns.any(turn => not turn.troubles().is_empty()) { report.exit = :trouble }
   }
+
+  report
 }
 
 fn run(command: Command) -> Exit {

@@ -301,3 +301,9 @@ test "a whole report replays to just what its sequences do, one at a time" {
 
   expect with_several >= 10
 }
+
+test "a replay exits with 1 if any of its sequences has a trouble" {
+  (crash, calm) = ("1. set In\n2. move Red\n3. move Red\n", "1. set In\n")
+  (events, code) = each((crash + calm, 1), (calm + crash, 1), (calm + calm, 0))
+  expect interlock("replay layout events", samples.text("short-route"), events).code == code
+}

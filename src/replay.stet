@@ -1,4 +1,4 @@
-// Reads a list of events, and plays it from the start.
+// Reads sequences of events, and plays each from the start.
 import ./layout { Layout }
 import ./lines { Line }
 import ./meaning { answers_as, are_events, Behavior, causes }
@@ -83,18 +83,25 @@ pub fn spell(junction: Layout, event: Event) -> Text {
   }
 }
 
-// Reads an event from each line. It may follow a number such as "3.", as it does in a report.
-pub fn parse(junction: Layout, text: Str) -> List<Event> {
+// Reads an event from each line. It may follow a number such as "3.", as it does in a report, and
+// then each "1." begins another sequence. There's always a sequence, though it may be empty.
+pub fn parse(junction: Layout, text: Str) -> List<List<Event>> {
   known = Map.of(railroad.all_events(junction), event => (spell(junction, event), event))
-  lines.split(text).map(line => {
-    words = without_number(line).join(" ")
-    known.get(words) else fail line.mistake(
+  var sequences = List<List<Event>>(), events = List<Event>()
+  for line in lines.split(text) {
+    number = event_number(line)
+    if number == 1 and not events.is_empty() { sequences.push(replace(edit events, [])) }
+    words = line.words[Int(number is not none)..].join(" ")
+    event = known.get(words) else fail line.mistake(
       "expected set ROUTE, cancel ROUTE, throw SWITCH or move TRAIN from this layout, not {words}"
     )
-  })
+    events.push(event)
+  }
+
+  sequences.push(events)
+  sequences
 }
 
-fn without_number(line: Line) -> [Text] {
-  has_number = line.words.size > 1 and line.words[0].strip_suffix(".")?.to_u64() is not none
-  line.words[Int(has_number)..]
+fn event_number(line: Line) -> u64? {
+  if line.words.size > 1 { line.words[0].strip_suffix(".")?.to_u64() } else { none }
 }

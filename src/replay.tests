@@ -6,8 +6,15 @@ test "every event reads back as it's written" {
   junction = samples.load("passing-loop")
   events = railroad.all_events(junction)
   expect events.size == 8 + 2 + 2 + 8
-  expect parse(junction, events.map(event => spell(junction, event)).join("\n")) == events
-  expect parse(junction, "\n  12. move   Blue  # East to P2\n") == [:move(1)]
+  expect parse(junction, events.map(event => spell(junction, event)).join("\n")) == [events]
+  expect parse(junction, "\n  12. move   Blue  # East to P2\n") == [[:move(1)]]
+}
+
+test "only an event that's numbered 1 begins another sequence" {
+  junction = samples.load("passing-loop")
+  expect parse(junction, "1. move Red\n\nmove Red\n11. move Red\n1. move Blue\n1. move Red")
+    == [[:move(0), :move(0), :move(0)], [:move(1)], [:move(0)]]
+  expect parse(junction, "# nothing") == [[]]
 }
 
 test "an event that the layout doesn't have is refused" {
