@@ -307,3 +307,42 @@ test "a replay exits with 1 if any of its sequences has a trouble" {
   (events, code) = each((crash + calm, 1), (calm + crash, 1), (calm + calm, 0))
   expect interlock("replay layout events", samples.text("short-route"), events).code == code
 }
+
+// In an editor, each of these looks like a layout whose two trains collide.
+test "a layout doesn't pass because of a character that nobody can see" {
+  trains = "train 1 at A facing east\ntrain 2 at C facing west\n"
+  (junction, message) = each(
+    (
+      "track A B C\ntrain 1 at A facing east  # the first\rtrain 2 at C facing west",
+      "layout:2: a line has to end with LF or CR LF, and not with U+000D",
+    ),
+    (
+      "track A B\u{a0}\ntrack B C\n{trains}",
+      "layout:1: a name has the character U+00A0, which can't be seen",
+    ),
+    (
+      "track A B\ntrack \u{200b}B C\n{trains}",
+      "layout:2: a name has the character U+200B, which can't be seen",
+    ),
+  )
+  expect interlock("check layout", junction) == Run { code: 2, output: "interlock: {message}" }
+}
+
+test "an accent names the same section, whether it's typed as one character or two" {
+  junction = """
+    track A Caf\u{e9}
+    track Cafe\u{301} C
+    train 1 at A facing east
+    train 2 at C facing west
+    """
+  result = interlock("check layout", junction)
+  expect result.code == 1 and result.output.contains("trains 1 and 2 collide in Caf\u{e9}")
+}
+
+test "a comment doesn't hide the events that follow it" {
+  events = "set In  # clears\rmove Red\rmove Red\r"
+  expect interlock("replay layout events", samples.text("short-route"), events) == Run {
+    code: 2,
+    output: "interlock: events:1: a line has to end with LF or CR LF, and not with U+000D",
+  }
+}
