@@ -1,3 +1,4 @@
+import unicode
 import ./junctions
 
 const fork = """
@@ -105,4 +106,45 @@ test "a signal or a route that makes no sense is refused" {
   expect mistake_in(route + "P=normal") == "6: the route needs a section to end in"
   expect mistake_in(route + "P B=normal") == "6: B isn't a switch"
   expect mistake_in(route + "P P=left") == "6: expected normal or reverse after P="
+}
+
+// What a reader would take a character for, if it's one that leaves no mark.
+fn seen_as(c: Char) -> Str? {
+  if "\n\u{b}\u{c}\r\u{85}\u{2028}\u{2029}".chars.any(it => it == c) { return "\n" }
+  if c.is_space() { return " " }
+  if unicode.is_default_ignorable(c) or c.is_unsafe_to_print() { "" } else { none }
+}
+
+fn expect_read_as_seen(typed: Str, seen: Str) {
+  junction = parse(typed) catch _ { return }
+  expect parse(seen) == junction
+}
+
+test "a blank or invisible character anywhere is refused, or is read as it looks" {
+  set_time_limit(120s)
+  plain = "track A B  # or train 2 at A facing east\ntrack B CD\ntrain 1 at B facing east\n"
+  for code in 0..=0x10ffff {
+    c = Char.of(u32(code)) else continue
+    seen = seen_as(c) else continue
+    for at in 0..=plain.size {
+      (before, after) = (plain[..at], plain[at..])
+      expect_read_as_seen("{before}{c}{after}", "{before}{seen}{after}")
+    }
+  }
+}
+
+test "a letter names the same section, however it's composed" {
+  for code in 0x80..=0xffff {
+    c = Char.of(u32(code)) else continue
+    (whole, parts) = ("{c}", unicode.nfd("{c}"))
+    if whole == parts or seen_as(c) is not none or parts.has('=') { continue }
+    junction = parse("track A {whole}\ntrack {parts} C\ntrain 1 at A facing east")
+    expect junction.sections.size == 3
+  }
+}
+
+test "the usual ways to space a file are all accepted" {
+  expect parse("\u{feff}" + fork.replace(" ", each("\t", "  "))) == parse(fork)
+  expect parse(fork.replace("\n", each("\r\n", "\r\r\n", "\n\u{c}\n", " # a\u{a0}b\u{200b}\n")))
+    == parse(fork)
 }
