@@ -28,5 +28,6 @@
 - A search that found trouble and was cut short is FAILED, and also says that it's unfinished.
 - A layout with no train, or with trains that start in each other's way, is refused. So is a section
   that forks more than once. A route that doesn't match the track is accepted, and then checked.
+- Case counts in a name, but not whether an accent was typed with its letter or after it.
 - Trains never enter or leave the junction, and trains that are stuck for good aren't a trouble.
 - If the Rust module crashes or memory runs out, the program ends with an error and no verdict.

@@ -40,7 +40,8 @@ about a minute and 600 MB. In samples/, passing-loop, double-junction and crosso
 each of the others begins by saying what fault was planted in it.
 
 ## Layouts
-Lines may come in any order, and `#` begins a comment. A name is any word without `#` or `=`.
+Lines may come in any order, and end with LF or CR LF. `#` begins a comment. A name is any word
+without `#`, `=` or a character that can't be seen, such as a no-break space.
 
 | Line | Meaning |
 |-|-|

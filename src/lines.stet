@@ -1,4 +1,5 @@
 // Splits a file into lines of words, as both layouts and lists of events are written.
+import unicode
 
 pub data Line { number: Int, words: List<Text> }
 
@@ -7,10 +8,26 @@ pub data Mistake { line: Int?, message: Text }
 
 pub fn Line.mistake(self, message: Str) -> Mistake { Mistake { line: @number, message } }
 
-// Leaves out comments, which begin with #, and lines that have nothing else.
+pub fn code_point(c: Char) -> Text { "U+{Int(c).hex(4).upper_ascii()}" }
+
+// Some editors begin a new line at one of these and some don't, so a comment could hide a line.
+fn is_other_line_break(c: Char) -> Bool {
+  c is '\u{b}' | '\u{c}' | '\r' | '\u{85}' | '\u{2028}' | '\u{2029}'
+}
+
+// Leaves out comments, which begin with #, and lines that have nothing else. A word comes out the
+// same whether its accents were typed with their letters or after them.
 pub fn split(text: Str) -> List<Line> {
   var found = List<Line>()
-  for index, line in text.trim_prefix("\u{feff}").lines() {
+  composed = unicode.nfc(text.trim_prefix("\u{feff}"))
+  for index, line in composed.lines() {
+    for c in line.trim().chars {
+      if is_other_line_break(c) {
+        message = "a line has to end with LF or CR LF, and not with {code_point(c)}"
+        fail Mistake { line: index + 1, message }
+      }
+    }
+
     (content, _) = line.cut('#')
     var words = List<Text>()
     for word in content.words() { words.push(word) }

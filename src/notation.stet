@@ -2,6 +2,7 @@
 //
 // This refuses track that couldn't be built, and names that mean nothing. It accepts any route,
 // since finding out whether the routes are safe is the checker's job.
+import unicode
 import ./layout { End, Heading, Layout, Place, Position, Route, Section, SectionId }
 import ./layout { Setting, Signal, Train }
 import ./lines { Line, Mistake }
@@ -24,6 +25,13 @@ type Names { kind: Text, known: Set<Text> = Set() }
 fn Names.declare(edit self, line: Line, name: Str) {
   if name.chars.any(c => c.is_unsafe_to_print()) {
     fail line.mistake("a name has a character that can't be printed")
+  }
+
+  // A track line declares its sections, so a name that only looks like another would cut the track.
+  for c in name.chars {
+    if c.is_space() or unicode.is_default_ignorable(c) {
+      fail line.mistake("a name has the character {lines.code_point(c)}, which can't be seen")
+    }
   }
 
   if name.has('=') {
