@@ -54,3 +54,9 @@ expect_text 'The search is unfinished'
 separate_lines 9 > endless
 expect_exit 3 timeout --preserve-status --signal TERM 3 "$PROGRAM" check endless
 expect_text UNFINISHED
+
+# A search that outgrows its memory has to stop, and report, before the system kills it.
+{ separate_lines 9; cat "$samples/short-route.txt"; } > endless
+expect_exit 1 env STET_MEMORY=64M timeout --signal KILL 60 "$PROGRAM" check endless
+expect_text 'trains Red and Blue collide in Platform'
+expect_text 'The search is unfinished'
