@@ -1,4 +1,5 @@
 // These tests run the real main, and the real Rust module, with a fake disk and fake streams.
+import runtime
 import sockets
 import system { FakeDisk, FakeEnv, FakeLog, FakeStdout }
 import ./junctions
@@ -138,6 +139,13 @@ test "a search that finds trouble and is cut short says both" {
       FAILED: 1 danger and 0 disagreements. The search is unfinished: it examined 1 state, and left at least 1.
       """,
   }
+}
+
+// A search takes no simulated time, so a fake signal can't reach one. test/run.sh sends real ones.
+test "no layout passes if memory is too short to search it" {
+  runtime.simulate_memory_shortage(true)
+  result = interlock("check layout", samples.text(each(samples.names())))
+  expect result.code == 3 and result.output.starts_with("UNFINISHED")
 }
 
 test "there's no verdict if the old module doesn't repeat itself" {

@@ -1,6 +1,6 @@
 #!/bin/sh
 # Runs the built program, $PROGRAM, with the real Rust module: through pipes, on a large junction,
-# and until it's interrupted.
+# and until it's cut short.
 set -eu
 samples=$(dirname "$0")/../samples
 
@@ -45,18 +45,24 @@ separate_lines 6 > large
 expect_exit 0 "$PROGRAM" check large
 expect_text '(262,144 states)'
 
-# Like Ctrl-C, timeout signals the whole process group. The report still has to come out.
-{ separate_lines 9; cat "$samples/short-route.txt"; } > endless
-expect_exit 1 timeout --preserve-status --signal INT 5 "$PROGRAM" check endless
-expect_text 'trains Red and Blue collide in Platform'
-expect_text 'The search is unfinished'
-
+# Neither of these can be finished. One has a danger near its start, and the other has none.
 separate_lines 9 > endless
-expect_exit 3 timeout --preserve-status --signal TERM 3 "$PROGRAM" check endless
-expect_text UNFINISHED
+cat endless "$samples/short-route.txt" > faulty
 
-# A search that outgrows its memory has to stop, and report, before the system kills it.
-{ separate_lines 9; cat "$samples/short-route.txt"; } > endless
-expect_exit 1 env STET_MEMORY=64M timeout --signal KILL 60 "$PROGRAM" check endless
-expect_text 'trains Red and Blue collide in Platform'
-expect_text 'The search is unfinished'
+# Runs the checker under a command that cuts it short. What it has found still has to come out.
+expect_cut_short() {
+  expect_exit 1 "$@" "$PROGRAM" check faulty
+  expect_text 'trains Red and Blue collide in Platform'
+  expect_text 'The search is unfinished'
+
+  expect_exit 3 "$@" "$PROGRAM" check endless
+  expect_text UNFINISHED
+}
+
+# Like Ctrl-C or a terminal that closes, timeout signals the whole process group.
+for signal in INT TERM HUP XCPU; do
+  expect_cut_short timeout --preserve-status --signal "$signal" 3
+done
+
+# A search that outgrows its memory has to stop by itself, before the system kills it.
+expect_cut_short env STET_MEMORY=64M timeout --signal KILL 60
