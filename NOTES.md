@@ -30,4 +30,4 @@
   that forks more than once. A route that doesn't match the track is accepted, and then checked.
 - Case counts in a name, but not whether an accent was typed with its letter or after it.
 - Trains never enter or leave the junction, and trains that are stuck for good aren't a trouble.
-- If the Rust module crashes or memory runs out, the program ends with an error and no verdict.
+- If the Rust module crashes, the program ends with an error and no verdict.

@@ -24,6 +24,8 @@ Each line that's numbered `1.` begins again from the start, so a whole report re
     tmp/main check samples/short-route.txt | grep '^ ' | tmp/main replay samples/short-route.txt
 
 Ctrl-C or `--max-states N` cuts a search short. It shows what it has found, and is called unfinished.
+The same happens at SIGTERM, SIGHUP or SIGXCPU, and once it has filled half of the memory limit.
+That's the machine's or the container's memory, unless you set one, as in `STET_MEMORY=4G`.
 
     tmp/main check samples/passing-loop.txt --max-states 100
 

@@ -1,6 +1,7 @@
 // Explores every state that a junction can reach, and finds the shortest way to each trouble.
 part proofs/checker
 
+import runtime
 import tasks
 import ./layout { Layout }
 import ./meaning { answers_as, Behavior, causes }
@@ -32,7 +33,7 @@ pub fn Survey.verdict(self) -> Verdict {
   if not @findings.is_empty() { :failed } else if @unexamined > 0 { :unfinished } else { :passed }
 }
 
-// Stops early after examining `max_states`, or if its task is canceled.
+// Stops early after examining `max_states`, if its task is canceled, or if memory runs short.
 pub fn survey(railroad: Railroad, max_states: Size? = none) -> Survey {
   claim if succeeds and result.verdict() == :passed {
     any explore(_, tried, _) returned found {
@@ -188,7 +189,7 @@ fn explore(railroad: Railroad, events: [Event], max_states: Size?) -> Exploratio
   claim every Railroad.play(_, _, _) returned steps { lead_within(steps, result.search.states) }
 
   var search = Search.new(railroad.start()), sightings = Map<Trouble, Sighting>()
-  while not search.is_finished() and max_states != search.examined and tasks.yield_now() {
+  while not search.is_finished() and max_states != search.examined and may_go_on() {
     invariant every trouble, sighting in sightings { sighting.step.has(trouble) }
     invariant every _, sighting in sightings { sighting.from < search.examined }
     invariant every behavior: Behavior {
@@ -222,6 +223,19 @@ fn explore(railroad: Railroad, events: [Event], max_states: Size?) -> Exploratio
   }
 
   Exploration { search, sightings }
+}
+
+// Nothing else holds the search to the memory limit. The other half is room for its tables to
+// double, and for the report.
+fn may_go_on() -> Bool {
+  if runtime.read(:memory_limit) is some(limit)
+      and runtime.read(:memory_long_lived) is some(used)
+      and used > limit / 2 {
+    Log.line("interlock: the search has stopped, since it has filled half of the memory limit")
+    return false
+  }
+
+  tasks.yield_now()
 }
 
 spec fn are_untroubled(steps: [Step?]) -> Bool {

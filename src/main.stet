@@ -72,7 +72,7 @@ fn check_layout(options: Check) -> Report {
 
   // A signal only cuts the search short, so that what it has found is still reported.
   (survey, _) = sockets.until_signal(
-    [:int, :term],
+    [:int, :term, :hup, :xcpu],
     1m,
     () => checker.survey(railroad, options.max_states),
   ) catch e {

@@ -60,9 +60,12 @@ expect_cut_short() {
 }
 
 # Like Ctrl-C or a terminal that closes, timeout signals the whole process group.
-for signal in INT TERM HUP XCPU; do
+for signal in INT TERM HUP; do
   expect_cut_short timeout --preserve-status --signal "$signal" 3
 done
+
+# The system sends this only to the process that has used up its CPU time.
+expect_cut_short timeout --foreground --preserve-status --signal XCPU 3
 
 # A search that outgrows its memory has to stop by itself, before the system kills it.
 expect_cut_short env STET_MEMORY=64M timeout --signal KILL 60
