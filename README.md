@@ -82,8 +82,8 @@ These hold whatever the Rust module answers, right or wrong, **as long as it alw
 answer to the same question**.
 - An event happens exactly when a set of rules that's in charge grants it. The rules are shown just
   the detected trains, and the event moves just its own train or switches, all of them.
-- `check` calls a layout passed only if no sequence of events, of any length, leads to a danger or a
-  disagreement. Apart from `--help`, it exits with 0 only then.
+- The verdict is a pass only if no sequence of events, of any length, leads to a danger or a
+  disagreement.
 - A search that finishes finds every trouble that any sequence causes, whichever rules allowed it.
   A danger that's found under both sets of rules may stand for the same one under either alone.
 - Each sequence that's found causes its trouble, and no shorter one does, even if the search was
@@ -93,7 +93,10 @@ These hold even if it doesn't.
 - A step that's granted has a danger exactly when trains collide, a switch moves under one, or the
   train that moved left the track.
 - The verdict is a pass only if every state that was found was examined. A search that was cut short
-  and found nothing is called unfinished.
+  and found nothing is unfinished. States are left over only if `--max-states` was reached, or the
+  check for a signal or a shortage of memory said to stop.
+- Apart from asking for help, `check` exits with 0, 1 or 3 only for the verdict that the table of
+  exit codes gives, on the layout that it was given.
 - The new rules grant just what the table above says, and keep a route locked until it's canceled
   or released. They also refuse a route that wants a held switch the other way, however that lies.
 - In every state that a search or a replay reaches, the new rules have no two routes locked that
@@ -110,8 +113,8 @@ These hold even if it doesn't.
 - Reading a layout or a list of events, the wording and the order of a report, and the exit code of
   `replay`. Junctions that are drawn at random read back as they were written, and their printed
   sequences replay.
-- That a search finishes unless it's cut short, that its sequences pass the check above, and so
-  that a safe layout does pass.
+- That a signal or a shortage of memory stops a search, and nothing else does. That its sequences
+  pass the check above, and so that a safe layout does pass.
 
 The whole checker, with the real Rust module, is also compared with a separate plain model. That's
 done on the samples, on a fork with random faults, and on junctions that are drawn at random, with

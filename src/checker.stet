@@ -43,6 +43,18 @@ pub fn survey(railroad: Railroad, max_states: Size? = none) -> Survey {
     }
   }
 
+  // The counts are the search's own, and states are left over only if it was told to stop.
+  claim if succeeds {
+    any explore(_, _, _) returned found {
+      result.examined == found.search.examined
+        and result.examined + result.unexamined == found.search.states.size
+    }
+  }
+
+  claim if succeeds and result.unexamined > 0 {
+    max_states == result.examined or may_go_on returned false
+  }
+
   // Each sequence has been replayed, with no event refused, and that ended in its trouble.
   claim if succeeds {
     every finding in result.findings { is_replayed(railroad.junction, finding) }
@@ -164,6 +176,10 @@ fn explore(railroad: Railroad, events: [Event], max_states: Size?) -> Exploratio
   }
 
   claim any Railroad.start(_) returned start { result.search.states.key_at(0) == start }
+
+  claim result.search.examined == result.search.links.size
+    or max_states == result.search.examined
+    or may_go_on returned false
 
   claim every state in result.search.states { state.keeps_routes_apart(railroad.junction) }
 

@@ -37,7 +37,9 @@ table Exit   | code: u8 {
 }
 
 data Report { lines: List<Text>, exit: Exit }
-data Failure { message: Text, exit: Exit }
+
+type Failure { message: Text, exit: Exit }
+  claim @exit == :bad_input or @exit == :no_report
 
 // Reads a file, or standard input if there's none, and parses it.
 fn read_input<T: Owned>(file: cli.File?, parse: fn(Str) -> T fails Mistake) -> T {
@@ -55,17 +57,20 @@ fn read_input<T: Owned>(file: cli.File?, parse: fn(Str) -> T fails Mistake) -> T
 
 fn read_layout(file: cli.File) -> Layout { read_input(file, text => notation.parse(text)) }
 
-// The layout that was read from the named file was surveyed, and passed.
-spec fn has_passed(options: Check) -> Bool {
+// The layout that was read from the named file was surveyed, and README.md gives this exit code for
+// what was found.
+spec fn is_code_for(options: Check, code: u8) -> Bool {
   any read_layout(file) returned junction {
-    file == options.layout and any checker.survey(railroad, _) returned survey {
-      railroad.junction == junction and survey.verdict() == :passed
+    file == options.layout and any checker.survey(railroad, limit) returned survey {
+      railroad.junction == junction
+        and limit == options.max_states
+        and code == if survey.findings.size > 0 { 1 } else if survey.unexamined > 0 { 3 } else { 0 }
     }
   }
 }
 
 fn check_layout(options: Check) -> Report {
-  claim if succeeds and result.exit == :no_trouble { has_passed(options) }
+  claim if succeeds { is_code_for(options, result.exit.code) }
 
   junction = read_layout(options.layout)
   railroad = Railroad(junction)
@@ -108,7 +113,7 @@ fn replay_events(options: Replay) -> Report {
 }
 
 fn run(command: Command) -> Exit {
-  claim if succeeds and result.code == 0 and command is :check(options) { has_passed(options) }
+  claim if succeeds and command is :check(options) { is_code_for(options, result.code) }
 
   report = match command {
     :check(options) => check_layout(options)
@@ -125,6 +130,12 @@ fn run(command: Command) -> Exit {
 fn main() -> u8 {
   claim every run(_) returned exit { result == exit.code }
   claim if run failed _ { result != 0 }
+
+  // A command line that can be read never exits with a verdict's code, unless that's the verdict.
+  claim cli.read<Command> called
+  claim after cli.read<Command>(_) returned command {
+    if command is :check(options) { result == 2 or result == 4 or is_code_for(options, result) }
+  }
 
   command = cli.read<Command>("interlock") catch e { return cli.report(e) }
   exit = run(command) catch e {
