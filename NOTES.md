@@ -5,6 +5,10 @@
   carry on alone, so that every state that either set of rules can reach is examined.
 - **Is a train longer than a section?** Here it isn't, and it moves one section at a time. A fault
   that needs a train's tail to foul the section behind it won't be found.
+- **Should only a route's own train release it?** In the old module any move that ends in the last
+  section does, even a turn at a buffer, or a move into a dead track circuit. So a switch can be
+  freed ahead of the route's train. The new rules do the same, since they're meant to match, and any
+  danger that follows is reported. Stricter new rules would be safer, and would disagree there.
 
 ## Rules that must always hold
 1. A layout passes only when every reachable state has been examined and none has any trouble.

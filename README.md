@@ -50,7 +50,7 @@ without `#`, `=` or a character that can't be seen, such as a no-break space.
 | `track West P1 Main` | These sections join, from west to east. An end that joins nothing is a buffer |
 | `switch P1 normal Main reverse Loop` | Names the legs of a section where the track forks |
 | `crossing XU XD` | The sections cross on a diamond, so trains in both collide |
-| `undetected P1` | The section's track circuit is dead, so the rules see no train in it |
+| `undetected P1` | The section's track circuit is dead, so the rules always see it as clear |
 | `signal W at West facing east` | Holds a train that's there and faces that way, until a route is set |
 | `route In from W over P1 Main P1=normal` | The sections that a route locks, in order, and the switches that it sets |
 | `conflict In with Out Shunt` | The old control table keeps the first route apart from each of the others |
@@ -67,7 +67,8 @@ At the start every switch is normal and no route is set. Then any event may come
 | `move TRAIN` | No signal holds it | The same |
 
 A move takes a train one section ahead, or turns it round at a buffer. A route lets one train past
-its signal, and is released when a train then enters its last section.
+its signal. It's released when any train then enters its last section or turns round there, even if
+that section is `undetected`.
 
 A **danger** is a collision, a switch that moves under a train, or a move that doesn't follow
 connected track, such as one through a switch that lies against it. A **disagreement** is a request
@@ -80,8 +81,9 @@ They don't say that a run ends, or that it doesn't crash.
 
 These hold whatever the Rust module answers, right or wrong, **as long as it always gives the same
 answer to the same question**.
-- An event happens exactly when a set of rules that's in charge grants it. The rules are shown just
-  the detected trains, and the event moves just its own train or switches, all of them.
+- An event happens exactly when a set of rules that's in charge grants it. Just the detected
+  trains occupy a section for the rules, though they're asked about every train's move. The event
+  moves just its own train or switches, all of them.
 - The verdict is a pass only if no sequence of events, of any length, leads to a danger or a
   disagreement.
 - A search that finishes finds every trouble that any sequence causes, whichever rules allowed it.

@@ -79,7 +79,8 @@ spec fn Locks.has_room(self, junction: Layout, panel: Panel, route: Route) -> Bo
     }
 }
 
-// A route stays locked until it's canceled, or a train has passed its signal and one then arrives.
+// A route stays locked until it's canceled, or a train has passed its signal and a move then ends
+// in its last section. As in the old module, that may be another train's, or a turn at a buffer.
 spec fn stage_after(junction: Layout, id: RouteId, stage: Stage, request: Request) -> Stage {
   route = junction.routes.get(id) else return stage
   match request {
@@ -170,7 +171,7 @@ fn Locks.may_throw(self, junction: Layout, panel: Panel, switch: SectionId) -> B
   not panel.occupied.has(switch)
 }
 
-// A train that passes a signal uses up its route, and releases it on entering its last section.
+// A train that passes a signal uses up its route. A move that ends in its last section releases it.
 fn Locks.pass_train(self, junction: Layout, from: Place, to: SectionId) -> Locks? {
   claim if result is some(after) {
     after.stages.size == @stages.size

@@ -354,3 +354,22 @@ test "a comment doesn't hide the events that follow it" {
     output: "interlock: events:1: a line has to end with LF or CR LF, and not with U+000D",
   }
 }
+
+// NOTES.md asks the owner about this. The old module does it, so the new rules have to as well.
+test "a route is released by a turn in its last section, and by a move that's undetected" {
+  junction = """
+    track A B P C
+    track P D
+    switch P normal C reverse D
+    undetected C
+    signal S at A facing east
+    route R from S over B P C P=normal
+    train 1 at A facing east
+    """
+  (other_train, moves) = each(("", "move 1\nmove 1"), ("\ntrain 2 at C facing east", "move 2"))
+  events = "set R\nmove 1\nthrow P\n{moves}\nthrow P"
+  result = interlock("replay layout events", junction + other_train, events)
+  throws = result.output.lines().filter(line => line.contains("throw P"))
+  expect result.code == 0 and throws.size == 2
+  expect throws[0].ends_with("# refused") and throws[1].ends_with("# P moves to reverse")
+}
