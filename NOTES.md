@@ -2,13 +2,20 @@
 
 ## Open questions
 - **What follows a disagreement?** The spec doesn't say. Here the rules that granted the request
-  carry on alone, so that every state that either set of rules can reach is examined.
+  carry on alone, so that every state that either set of rules can reach is examined. They
+  aren't compared again on that path, so mending one disagreement may bring out another.
 - **Is a train longer than a section?** Here it isn't, and it moves one section at a time. A fault
-  that needs a train's tail to foul the section behind it won't be found.
+  that needs a train's tail to foul the section behind it won't be found. The passing loop still
+  passes with `undetected P1`, though a longer train's tail could stand there unseen.
 - **Should only a route's own train release it?** In the old module any move that ends in the last
   section does, even a turn at a buffer, or a move into a dead track circuit. So a switch can be
   freed ahead of the route's train. The new rules do the same, since they're meant to match, and any
   danger that follows is reported. Stricter new rules would be safer, and would disagree there.
+- **Should a layout pass if its trains can't get anywhere?** Here it does, since nothing harmful can
+  happen. But a misspelled name on a `track` line makes a new section and cuts the track, and a
+  signal with no route holds a train for good. The check could fail on a route that's never used.
+- **Is a crash of the Rust module a search that's cut short?** Here it's an error with no verdict,
+  and what was found is lost, since it can't be replayed. The module could be restarted for that.
 
 ## Rules that must always hold
 1. A layout passes only when every reachable state has been examined and none has any trouble.
@@ -23,8 +30,9 @@
    locked or that they can see a train on.
 
 ## Other rules
-- Each trouble is shown once, by one of its shortest sequences, and shorter ones come first. The same
-  danger in the same place counts as one trouble, whichever trains are in it.
+- Each trouble is shown once, by one of its shortest sequences, and shorter ones come first. The
+  same danger in the same place counts as one trouble, whichever trains are in it. So does a request
+  that one set of rules grants alone, whatever made the other refuse.
 - A danger that both sets of rules allow isn't shown again for one set alone, unless the search
   met it under that set first, by a sequence that is no longer.
 - No sequence is explored or replayed past a danger. A replay goes on past a refusal or a
@@ -34,4 +42,3 @@
   that forks more than once. A route that doesn't match the track is accepted, and then checked.
 - Case counts in a name, but not whether an accent was typed with its letter or after it.
 - Trains never enter or leave the junction, and trains that are stuck for good aren't a trouble.
-- If the Rust module crashes, the program ends with an error and no verdict.

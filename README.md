@@ -36,10 +36,12 @@ That's the machine's or the container's memory, unless you set one, as in `STET_
 | 2 | The command line or a file can't be used |
 | 3 | The search is unfinished, and found no trouble so far |
 | 4 | There's no report: a sequence didn't replay, or the output was lost |
+| 101 | There's no report, because the program or the Rust module crashed |
 
 Every state is kept in memory. The samples take well under a second, and two million states took
-about a minute and 600 MB. In samples/, passing-loop, double-junction and crossover are safe, and
-each of the others begins by saying what fault was planted in it.
+about a minute and 600 MB. The replays for a report come on top of that, and aren't held to the
+memory limit. In samples/, passing-loop, double-junction and crossover are safe, and each of the
+others begins by saying what fault was planted in it.
 
 ## Layouts
 Lines may come in any order, and end with LF or CR LF. `#` begins a comment. A name is any word
