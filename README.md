@@ -99,8 +99,8 @@ These hold even if it doesn't.
 - The verdict is a pass only if every state that was found was examined. A search that was cut short
   and found nothing is unfinished. States are left over only if `--max-states` was reached, or the
   check for a signal or a shortage of memory said to stop.
-- Apart from asking for help, `check` exits with 0, 1 or 3 only for the verdict that the table of
-  exit codes gives, on the layout that it was given.
+- Once its command line is accepted, `check` exits with 0, 1 or 3 only for the verdict that the
+  table of exit codes gives, on the layout that it was given.
 - The new rules grant just what the table above says, and keep a route locked until it's canceled
   or released. They also refuse a route that wants a held switch the other way, however that lies.
 - In every state that a search or a replay reaches, the new rules have no two routes locked that
@@ -114,9 +114,9 @@ These hold even if it doesn't.
 
 ## What's only tested
 - The Rust module and src/old_module.rs: that they follow the table above, and repeat their answers.
-- Reading a layout or a list of events, the wording and the order of a report, and the exit code of
-  `replay`. Junctions that are drawn at random read back as they were written, and their printed
-  sequences replay.
+- Reading the command line, a layout or a list of events, the wording and the order of a report, and
+  the exit code of `replay`. Junctions that are drawn at random read back as they were written, and
+  their printed sequences replay.
 - That a signal or a shortage of memory stops a search, and nothing else does. That its sequences
   pass the check above, and so that a safe layout does pass.
 
