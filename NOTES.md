@@ -1,21 +1,7 @@
 # Notes
 
 ## Open questions
-- **What follows a disagreement?** The spec doesn't say. Here the rules that granted the request
-  carry on alone, so that every state that either set of rules can reach is examined. They
-  aren't compared again on that path, so mending one disagreement may bring out another.
-- **Is a train longer than a section?** Here it isn't, and it moves one section at a time. A fault
-  that needs a train's tail to foul the section behind it won't be found. The passing loop still
-  passes with `undetected P1`, though a longer train's tail could stand there unseen.
-- **Should only a route's own train release it?** In the old module any move that ends in the last
-  section does, even a turn at a buffer, or a move into a dead track circuit. So a switch can be
-  freed ahead of the route's train. The new rules do the same, since they're meant to match, and any
-  danger that follows is reported. Stricter new rules would be safer, and would disagree there.
-- **Should a layout pass if its trains can't get anywhere?** Here it does, since nothing harmful can
-  happen. But a misspelled name on a `track` line makes a new section and cuts the track, and a
-  signal with no route holds a train for good. The check could fail on a route that's never used.
-- **Is a crash of the Rust module a search that's cut short?** Here it's an error with no verdict,
-  and what was found is lost, since it can't be replayed. The module could be restarted for that.
+None.
 
 ## Rules that must always hold
 1. A layout passes only when every reachable state has been examined and none has any trouble.
@@ -28,6 +14,9 @@
 6. Every sequence that's shown replays to the same result.
 7. The new rules never lock two routes that need the same track, and never move a switch that's
    locked or that they can see a train on.
+8. A pass names every route that no sequence of events tests, and no other, each with its true
+   reason. A route is tested if it's set and then released by a move. Canceling doesn't count.
+9. Untested routes never change a verdict, an exit code, the troubles or the count of states.
 
 ## Other rules
 - Each trouble is shown once, by one of its shortest sequences, and shorter ones come first. The
@@ -42,3 +31,13 @@
   that forks more than once. A route that doesn't match the track is accepted, and then checked.
 - Case counts in a name, but not whether an accent was typed with its letter or after it.
 - Trains never enter or leave the junction, and trains that are stuck for good aren't a trouble.
+- A layout may pass though its trains can't get anywhere. Only a pass names untested routes, in the
+  order of the `route` lines, each with the first reason that's true of it.
+- A train passes a route's signal by any move from there while that route is set, even a turn at a
+  buffer. The move that releases a route tests it, whichever train makes it.
+- After a disagreement, the rules that granted the request carry on alone. They aren't compared
+  again on that path, so mending one disagreement may bring out another.
+- A train is one section long, and moves one section at a time.
+- Once a train has passed a route's signal, any train's move into its last section releases it,
+  under both sets of rules. That includes a turn at a buffer, and a move into a dead track circuit.
+- A crash of the Rust module is an error with no verdict, and the module isn't restarted.
