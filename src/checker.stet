@@ -3,6 +3,7 @@ part proofs/checker
 
 import runtime
 import tasks
+import ./coverage { Coverage, Untested }
 import ./layout { Layout }
 import ./meaning { answers_as, Behavior, causes }
 import ./railroad { all_events, Event, Railroad, State, Step, Trouble }
@@ -17,6 +18,7 @@ pub data Survey {
   findings: List<Finding>,  // The shortest come first.
   examined: Size,
   unexamined: Size,  // These states were found, but the search was cut short before their turn.
+  untested: List<Untested>,  // Only a pass has any, since no other search can tell.
 }
 
 pub type Verdict = passed | failed | unfinished
@@ -118,7 +120,13 @@ pub fn survey(railroad: Railroad, max_states: Size? = none) -> Survey {
   }
 
   examined = found.search.examined
-  Survey { findings, examined, unexamined: found.search.links.size - examined }
+  unexamined = found.search.links.size - examined
+  var outcome = Survey { findings, examined, unexamined, untested: [] }
+  if outcome.verdict() == :passed {
+    outcome.untested = found.coverage.untested(railroad.junction)
+  }
+
+  outcome
 }
 
 spec fn is_replayed(junction: Layout, finding: Finding) -> Bool {
@@ -168,7 +176,7 @@ spec fn goes_well(junction: Layout, behavior: Behavior, state: State, event: Eve
 // Where a trouble was first seen: in which state, after which of the events, and in what step.
 data Sighting { from: Size, choice: Size, step: Step }
 
-data Exploration { search: Search<State>, sightings: Map<Trouble, Sighting> }
+data Exploration { search: Search<State>, sightings: Map<Trouble, Sighting>, coverage: Coverage }
 
 fn explore(railroad: Railroad, events: [Event], max_states: Size?) -> Exploration {
   proved require every event: Event {
@@ -205,40 +213,42 @@ fn explore(railroad: Railroad, events: [Event], max_states: Size?) -> Exploratio
   claim every Railroad.play(_, _, _) returned steps { lead_within(steps, result.search.states) }
 
   var search = Search.new(railroad.start()), sightings = Map<Trouble, Sighting>()
+  var coverage = Coverage()
   while not search.is_finished() and max_states != search.examined and may_go_on() {
     invariant every trouble, sighting in sightings { sighting.step.has(trouble) }
     invariant every _, sighting in sightings { sighting.from < search.examined }
     invariant every behavior: Behavior {
       if answers_as(behavior) {
-        is_thorough(railroad.junction, behavior, Exploration { search, sightings })
+        is_thorough(railroad.junction, behavior, Exploration { search, sightings, coverage })
       }
     }
 
     invariant every state in search.states { state.keeps_routes_apart(railroad.junction) }
 
     steps = railroad.play(search.next(), events)
-    spec before = Exploration { search, sightings }
+    spec before = Exploration { search, sightings, coverage }
     spec played = steps
     note_troubles(edit sightings, search.examined, steps)
+    coverage.note(railroad.junction, search.next(), events, steps)
     search.record(successors(steps))
     prove has_recorded(before.search, search, played)
     prove every behavior: Behavior {
       if answers_as(behavior) {
-        is_thorough(railroad.junction, behavior, Exploration { search, sightings })
+        is_thorough(railroad.junction, behavior, Exploration { search, sightings, coverage })
       }
     } by {
       stays_thorough(
         railroad.junction,
         behavior,
         before,
-        Exploration { search, sightings },
+        Exploration { search, sightings, coverage },
         events,
         played,
       )
     }
   }
 
-  Exploration { search, sightings }
+  Exploration { search, sightings, coverage }
 }
 
 // Nothing else holds the search to the memory limit. The other half is room for its tables to

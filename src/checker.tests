@@ -28,6 +28,42 @@ test "the passing loop is safe" {
   expect survey(Railroad(samples.load("passing-loop"))).verdict() == :passed
 }
 
+// The train passes the signal, but the track is cut before C.
+const cut_line = """
+  track A B
+  track C
+  signal S at A facing east
+  route R from S over B C
+  train 1 at A facing east
+  """
+
+test "only a pass has untested routes" {
+  limit = each(0..=7)
+  expected: List<Untested> = if limit < 6 { [] } else { [Untested { route: 0, missed: :released }] }
+  expect survey(railroad_of(cut_line), limit).untested == expected
+
+  failed = survey(
+    railroad_of(cut_line + "\ntrack D E\ntrain 2 at D facing east\ntrain 3 at E facing east")
+  )
+  expect failed.verdict() == :failed and failed.unexamined == 0 and failed.untested.is_empty()
+}
+
+test "a route is tested by whichever move releases it, even a turn or another train's" {
+  junction = each(
+    cut_line + "\nundetected C\ntrain 2 at C facing east",
+    cut_line.replace("over B C", "over B"),
+    "track A\nundetected A\nsignal S at A facing east\nroute R from S over A\ntrain 1 at A facing east",
+  )
+  result = survey(railroad_of(junction))
+  expect result.verdict() == :passed and result.untested.is_empty()
+}
+
+test "a route isn't tested by a train that's in its last section before any passes its signal" {
+  junction =
+    "track A\ntrack B C\nsignal S at A facing east\nroute R from S over C\ntrain 1 at B facing east"
+  expect survey(railroad_of(junction)).untested == [Untested { route: 0, missed: :signal_passed }]
+}
+
 test "a sequence that doesn't replay is never shown" {
   OldModule.advance.answer_next(layout.Place { section: 2, heading: :east })
   expect survey(railroad_of(shuttle)) fails DidNotReplay { events: [:move(0)] }
@@ -87,6 +123,8 @@ fn expect_model_agrees(junction: layout.Layout, result: Survey) {
   if not agreed.problems.any((problem, _) => problem is :disagreement(_)) {
     expect result.examined == agreed.states
   }
+
+  expect result.untested == if agreed.problems.is_empty() { agreed.untested } else { [] }
 }
 
 test "each sample has the troubles that the model finds, by sequences as short" {
@@ -185,4 +223,22 @@ test "200 junctions have the troubles that the model finds, and those are of eve
     expect problems.any(it => it is :danger(_))
     expect problems.any(it => it is :disagreement(_)) == (rules != :both)
   }
+}
+
+// Few drawn junctions pass, and more do with just one train.
+test "junctions that pass have the untested routes that the model finds, for every reason" {
+  set_time_limit(240s)
+  var missed = List<coverage.Milestone>(), tested = 0
+  for seed in 0..400 {
+    var junction = junctions.draw(seed)
+    junction.trains.truncate(1)
+    if not model.explore(junction, :both).problems.is_empty() { continue }
+    result = survey(Railroad(junction))
+    expect_model_agrees(junction, result)
+    missed.append(result.untested.map(it => it.missed))
+    tested += junction.routes.size - result.untested.size
+  }
+
+  expect tested >= 10
+  for milestone in coverage.Milestone.all { expect missed.count(it => it == milestone) >= 5 }
 }

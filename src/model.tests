@@ -3,14 +3,19 @@
 //
 // Unlike the checker, it explores each set of rules by itself, so it also tests that running them
 // side by side loses nothing.
+import ./coverage { Untested }
 import ./layout { Heading, Layout, Place }
 import ./railroad { Problem, Rules }
 import ./request { Request }
 
 data World { trains: List<Place>, reversed: List<Bool>, set: List<Bool>, entered: List<Bool> }
 
-// How many states some rules can reach, and the fewest events that lead to each problem.
-pub data Reach { states: Int, problems: Map<Problem, Int> }
+// How many states some rules can reach, the fewest events that lead to each problem, and the routes
+// that no sequence tests.
+pub data Reach { states: Int, problems: Map<Problem, Int>, untested: List<Untested> }
+
+// A request that was granted, and the worlds before and after it.
+data Change { world: World, request: Request, next: World }
 
 // With `:both`, this follows only what both grant, and looks for disagreements as well.
 pub fn explore(junction: Layout, rules: Rules) -> Reach {
@@ -25,6 +30,7 @@ pub fn explore(junction: Layout, rules: Rules) -> Reach {
   var seen = Set.of([start])
   var level: List<World> = [start]
   var problems = Map<Problem, Int>()
+  var changes = List<Change>()
   var length = 0
   while not level.is_empty() {
     length += 1
@@ -38,13 +44,30 @@ pub fn explore(junction: Layout, rules: Rules) -> Reach {
 
         if (rules != :new_only and not by_old) or (rules != :old_only and not by_new) { continue }
         (next, dangers) = happen(junction, world, request)
+        changes.push(Change { world, request, next })
         for danger in dangers { _ = problems.get_or_insert(danger, length) }
         if dangers.is_empty() and seen.add(next) { level.push(next) }
       }
     }
   }
 
-  Reach { states: seen.size, problems }
+  Reach { states: seen.size, problems, untested: untested(junction, changes) }
+}
+
+fn untested(junction: Layout, changes: [Change]) -> List<Untested> {
+  var found = List<Untested>()
+  for id, route in junction.routes {
+    moves = changes.filter(it => it.world.set[id] and it.request is :proceed(_, _))
+    if not changes.any(it => it.next.set[id]) {
+      found.push(Untested { route: id, missed: :set })
+    } else if not moves.any(it => it.request is :proceed(from, _) and from == route.signal) {
+      found.push(Untested { route: id, missed: :signal_passed })
+    } else if moves.all(it => it.next.set[id]) {
+      found.push(Untested { route: id, missed: :released })
+    }
+  }
+
+  found
 }
 
 fn requests(junction: Layout, world: World) -> List<Request> {

@@ -16,7 +16,7 @@ spec fn is_tried(
   id: Int,
   event: Event,
 ) -> Bool {
-  Exploration { search, sightings } = found
+  Exploration { search, sightings, .. } = found
   if not (0 <= id < search.links.size) { return false }
   state = search.states.key_at(id)
   (if meaning.next_state(junction, behavior, state, event) is some(next) {
