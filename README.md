@@ -43,6 +43,31 @@ about a minute and 600 MB. The replays for a report come on top of that, and are
 memory limit. In samples/, passing-loop, double-junction and crossover are safe, and each of the
 others begins by saying what fault was planted in it.
 
+## Untested routes
+A route is **tested** if some sequence of events sets it, and a move then releases it. Canceling
+doesn't count. A pass first names each route that isn't tested, in the order of the `route` lines,
+by the first of these that's true of it, and its summary counts them.
+
+```text
+UNTESTED: route NAME can never be set
+UNTESTED: no train passes the signal on route NAME
+UNTESTED: no train reaches the end of route NAME
+```
+
+A train that passes the signal on another route doesn't count. The exit code is still 0, since a
+layout may have few trains on purpose. A report that's FAILED or UNFINISHED has no such lines.
+
+## Limits of a check
+- Only routes are counted as untested, so a cut in track that no route uses can still pass
+  unremarked.
+- A pass covers only the trains that the layout gives.
+- After a disagreement, the rules that granted the request carry on alone, so mending one
+  disagreement may bring out another.
+- A train is one section long, so a fault that needs its tail to foul the section behind it won't
+  be found.
+- Any train's move into a route's last section releases it, under both sets of rules, once a train
+  has passed its signal. So a route can count as tested though its own train never gets there.
+
 ## Layouts
 Lines may come in any order, and end with LF or CR LF. `#` begins a comment. A name is any word
 without `#`, `=` or a character that can't be seen, such as a no-break space.

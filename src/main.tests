@@ -233,7 +233,13 @@ data Retelling { headline: Text, output: Text, ending: List<Text> }
 
 // As README.md does, this picks out the events by the space that their lines begin with.
 fn replay_report(junction: Str) -> List<Retelling> {
-  blocks = interlock("check layout", junction).output.split_text("\n\n").map(block => "{block}")
+  report = interlock("check layout", junction)
+  blocks = report.output.split_text("\n\n").map(block => "{block}")
+  if report.code == 0 and blocks.size == 2 {
+    expect blocks[0].lines().all(line => line.starts_with("UNTESTED: "))
+    return []
+  }
+
   blocks[..blocks.size - 1].map(block => {
     (headline, some(events)) = block.cut('\n') else panic("a trouble has events")
     replayed = interlock("replay layout events", junction, events)
@@ -355,7 +361,7 @@ test "a comment doesn't hide the events that follow it" {
   }
 }
 
-// NOTES.md asks the owner about this. The old module does it, so the new rules have to as well.
+// The owner has settled this. The old module does it, so the new rules have to as well.
 test "a route is released by a turn in its last section, and by a move that's undetected" {
   junction = """
     track A B P C
@@ -372,4 +378,167 @@ test "a route is released by a turn in its last section, and by a move that's un
   throws = result.output.lines().filter(line => line.contains("throw P"))
   expect result.code == 0 and throws.size == 2
   expect throws[0].ends_with("# refused") and throws[1].ends_with("# P moves to reverse")
+}
+
+test "a pass names a route that a slip in the track keeps from being set" {
+  junction = """
+    track Approach Bridge
+    track Brigde Platform
+    signal Home at Approach facing east
+    signal Starter at Platform facing west
+    route In from Home over Bridge
+    route Out from Starter over Bridge Approach
+    conflict In with Out
+    train Red at Approach facing east
+    train Blue at Platform facing west
+    """
+  expect interlock("check layout", junction) == Run {
+    code: 0,
+    output: """
+      UNTESTED: route Out can never be set
+
+      PASSED: no danger and no disagreement, but 1 route is untested. Every reachable state was examined (6 states).
+      """,
+  }
+}
+
+test "a failure names no untested route, though Out can never be set" {
+  junction = """
+    track Approach Bridge Platform
+    signal Home at Approach facing east
+    signal Starter at Platform facing west
+    route In from Home over Bridge
+    route Out from Starter over Bridge Approach
+    conflict In with Out
+    train Red at Approach facing east
+    train Blue at Platform facing west
+    """
+  expect interlock("check layout", junction) == Run {
+    code: 1,
+    output: """
+      DANGER under both sets of rules: trains Red and Blue collide in Platform
+        1. set In    # signal Home clears
+        2. move Red  # from Approach to Bridge
+        3. move Red  # from Bridge to Platform
+
+      FAILED: 1 danger and 0 disagreements. Every reachable state was examined (3 states).
+      """,
+  }
+}
+
+const cut_short_of_platform = """
+  track Approach Bridge
+  track Brigde Platform
+  signal Home at Approach facing east
+  route In from Home over Bridge Platform
+  train Red at Approach facing east
+  """
+
+test "a pass names a route whose end no train reaches, and an unfinished search doesn't" {
+  expect interlock(each("check layout", "check layout --max-states 6"), cut_short_of_platform)
+    == Run {
+      code: 0,
+      output: """
+        UNTESTED: no train reaches the end of route In
+
+        PASSED: no danger and no disagreement, but 1 route is untested. Every reachable state was examined (6 states).
+        """,
+    }
+
+  expect interlock("check layout --max-states 5", cut_short_of_platform) == Run {
+    code: 3,
+    output: "UNFINISHED: no trouble so far. The search is unfinished: it examined 5 states, and left at least 1.",
+  }
+}
+
+test "a train that passes the signal on another route doesn't count" {
+  junction = """
+    track Yard P Shed
+    track P Siding
+    switch P normal Shed reverse Siding
+    signal Y at Yard facing east
+    signal H at Shed facing west
+    signal S at Siding facing west
+    route To-Shed from Y over P Shed P=normal
+    route From-Siding from S over P Yard P=reverse
+    route From-Shed from H over P Yard P=normal
+    conflict To-Shed with From-Siding From-Shed
+    conflict From-Shed with From-Siding
+    train Shunter at Yard facing east
+    route Wide from Y over Yard P Siding P=reverse
+    conflict Wide with To-Shed From-Siding From-Shed
+    """
+  expect interlock("check layout", junction) == Run {
+    code: 0,
+    output: """
+      UNTESTED: no train passes the signal on route From-Siding
+      UNTESTED: no train passes the signal on route Wide
+
+      PASSED: no danger and no disagreement, but 2 routes are untested. Every reachable state was examined (18 states).
+      """,
+  }
+}
+
+test "untested routes are named in the layout's order, each with its first reason" {
+  junction = """
+    track Yard P Shed
+    track P Siding
+    track Spur SpurEnd
+    track Stub
+    switch P normal Shed reverse Siding
+    signal Y at Yard facing east
+    signal H at Shed facing west
+    signal S at Siding facing west
+    signal Z at Spur facing east
+    route Spur-Out from Z over SpurEnd Stub
+    route To-Siding from Y over P Siding P=reverse
+    route To-Shed from Y over P Shed P=normal
+    route From-Siding from S over P Yard P=reverse
+    conflict To-Shed with To-Siding From-Siding
+    conflict To-Siding with From-Siding
+    train Shunter at Yard facing east
+    train Wagon at Shed facing west
+    train Crane at Spur facing east
+    track Dock Quay
+    signal D at Dock facing east
+    route Dock-Out from D over Quay
+    """
+  expect interlock("check layout", junction) == Run {
+    code: 0,
+    output: """
+      UNTESTED: no train reaches the end of route Spur-Out
+      UNTESTED: route To-Shed can never be set
+      UNTESTED: no train passes the signal on route Dock-Out
+
+      PASSED: no danger and no disagreement, but 3 routes are untested. Every reachable state was examined (168 states).
+      """,
+  }
+}
+
+test "each route may be tested by a sequence of its own, or by a single move" {
+  junction = """
+    track Yard P Shed
+    track P Siding
+    track Shed Back
+    switch P normal Shed reverse Siding
+    signal Y at Yard facing east
+    signal H at Shed facing east
+    signal S at Siding facing west
+    route To-Shed from Y over P Shed P=normal
+    route To-Siding from Y over P Siding P=reverse
+    route Onward from H over Back
+    conflict To-Shed with To-Siding
+    signal B at Back facing west
+    train Shunter at Yard facing east
+    """
+  expect interlock("check layout", junction) == Run {
+    code: 0,
+    output: "PASSED: no danger and no disagreement. Every reachable state was examined (38 states).",
+  }
+}
+
+test "the safe samples have no untested route" {
+  result =
+    interlock("check layout", samples.text(each("passing-loop", "double-junction", "crossover")))
+  expect result.output.starts_with("PASSED: no danger and no disagreement. Every")
 }

@@ -1,6 +1,7 @@
 // Retells events and their troubles in the layout's own names.
 import unicode
 import ./checker { Survey }
+import ./coverage { Untested }
 import ./layout { Layout, Place, SectionId }
 import ./railroad { Rules, Trouble }
 import ./replay { Turn }
@@ -15,8 +16,19 @@ pub fn check_report(junction: Layout, survey: Survey) -> List<Text> {
     report.push("")
   }
 
+  for untested in survey.untested { report.push(untested_line(junction, untested)) }
+  if not survey.untested.is_empty() { report.push("") }
   report.push(summary(survey))
   report
+}
+
+fn untested_line(junction: Layout, untested: Untested) -> Text {
+  name = junction.routes[untested.route].name
+  match untested.missed {
+    :set => "UNTESTED: route {name} can never be set"
+    :signal_passed => "UNTESTED: no train passes the signal on route {name}"
+    :released => "UNTESTED: no train reaches the end of route {name}"
+  }
 }
 
 fn summary(survey: Survey) -> Text {
@@ -34,7 +46,11 @@ fn summary(survey: Survey) -> Text {
   }
 
   match survey.verdict() {
-    :passed => "PASSED: no danger and no disagreement. {extent}"
+    :passed if survey.untested.is_empty() => "PASSED: no danger and no disagreement. {extent}"
+    :passed => {
+      routes = survey.untested.size.with_noun("route is", "routes are")
+      "PASSED: no danger and no disagreement, but {routes} untested. {extent}"
+    }
     :failed => "FAILED: {found}. {extent}"
     :unfinished => "UNFINISHED: no trouble so far. {extent}"
   }

@@ -43,7 +43,17 @@ fi
 
 separate_lines 6 > large
 expect_exit 0 "$PROGRAM" check large
-expect_text '(262,144 states)'
+expect_text 'no disagreement. Every reachable state was examined (262,144 states)'
+
+# The one train stands in every route for good, so none of them can be set.
+{
+  printf 'track A\nsignal S at A facing east\ntrain T at A facing east\n'
+  seq -f 'route R%g from S over A' 2000
+} > many-routes
+expect_exit 0 "$PROGRAM" check many-routes
+expect_text 'but 2,000 routes are untested'
+seq -f 'UNTESTED: route R%g can never be set' 2000 > expected
+grep UNTESTED out | cmp - expected
 
 # Neither of these can be finished. One has a danger near its start, and the other has none.
 separate_lines 9 > endless
