@@ -102,9 +102,9 @@ connected track, such as one through a switch that lies against it. A **disagree
 that only one set of rules grants. That set then carries on alone, to show where it leads.
 
 ## What's proved
-The proofs start from the layout as it was read, and end at the findings and the exit code.
-src/meaning.stet says what an event does, and the claims on `survey` in src/checker.stet use that.
-They don't say that a run ends, or that it doesn't crash.
+The proofs start from the layout as it was read, and end at the findings, the untested routes
+and the exit code. src/meaning.stet says what an event does, and the claims on `survey` in
+src/checker.stet use that. They don't say that a run ends, or that it doesn't crash.
 
 These hold whatever the Rust module answers, right or wrong, **as long as it always gives the same
 answer to the same question**.
@@ -117,6 +117,9 @@ answer to the same question**.
   A danger that's found under both sets of rules may stand for the same one under either alone.
 - Each sequence that's found causes its trouble, and no shorter one does, even if the search was
   cut short. Every replay of those events ends in that trouble.
+- A pass finds every route that no sequence of events tests, and no other, each with the first
+  reason that's true of it. They come once each, in the layout's order, and no other verdict has
+  any. A route counts as set or released by the new rules' locks, since the old can't be read.
 
 These hold even if it doesn't.
 - A step that's granted has a danger exactly when trains collide, a switch moves under one, or the
@@ -145,6 +148,6 @@ These hold even if it doesn't.
 - That a signal or a shortage of memory stops a search, and nothing else does. That its sequences
   pass the check above, and so that a safe layout does pass.
 
-The whole checker, with the real Rust module, is also compared with a separate plain model. That's
-done on the samples, on a fork with random faults, and on junctions that are drawn at random, with
-up to seven sections, four routes and three trains.
+The whole checker, with the real Rust module, is also compared with a separate plain model, for its
+troubles and its untested routes. That's done on the samples, on a fork with random faults, and on
+junctions that are drawn at random, with up to seven sections, four routes and three trains.

@@ -1,11 +1,11 @@
 // Explores every state that a junction can reach, and finds the shortest way to each trouble.
-part proofs/checker
+part proofs/checker, proofs/untested
 
 import runtime
 import tasks
-import ./coverage { Coverage, Untested }
-import ./layout { Layout }
-import ./meaning { answers_as, Behavior, causes }
+import ./coverage { Coverage, Milestone, Untested }
+import ./layout { Layout, RouteId }
+import ./meaning { answers_as, Behavior, can_meet, causes }
 import ./railroad { all_events, Event, Railroad, State, Step, Trouble }
 import ./replay { Turn }
 import ./safety
@@ -92,6 +92,15 @@ pub fn survey(railroad: Railroad, max_states: Size? = none) -> Survey {
     }
   }
 
+  // A pass names each route that no sequence tests, once, in order and with its true reason.
+  claim if succeeds and result.verdict() != :passed { result.untested.is_empty() }
+  claim if succeeds { coverage.are_in_order(result.untested) }
+  claim every behavior: Behavior {
+    if succeeds and answers_as(behavior) and result.verdict() == :passed {
+      names_untested(railroad.junction, behavior, result.untested)
+    }
+  }
+
   events = all_events(railroad.junction)
   found = explore(railroad, events, max_states)
   var findings = List<Finding>()
@@ -117,6 +126,14 @@ pub fn survey(railroad: Railroad, max_states: Size? = none) -> Survey {
     }
   } by {
     pass_is_safe(railroad.junction, behavior, found)
+  }
+
+  prove every behavior: Behavior {
+    if answers_as(behavior) and found.search.is_finished() {
+      is_exact(railroad.junction, behavior, found.coverage)
+    }
+  } by {
+    coverage_is_exact(railroad.junction, behavior, found)
   }
 
   examined = found.search.examined
@@ -173,12 +190,33 @@ spec fn goes_well(junction: Layout, behavior: Behavior, state: State, event: Eve
     and safety.is_harmless(junction, state.scene, after.scene, meaning.moved_train(event))
 }
 
+spec fn names_untested(junction: Layout, behavior: Behavior, untested: [Untested]) -> Bool {
+  (every route in 0..junction.routes.size {
+    can_meet(junction, behavior, route, :released) != any it in untested { it.route == route }
+  })
+    and every it in untested {
+      it.route < junction.routes.size and is_first_reason(junction, behavior, it)
+    }
+}
+
+spec fn is_first_reason(junction: Layout, behavior: Behavior, untested: Untested) -> Bool {
+  is_set = can_meet(junction, behavior, untested.route, :set)
+  is_passed = can_meet(junction, behavior, untested.route, :signal_passed)
+  is_released = can_meet(junction, behavior, untested.route, :released)
+  match untested.missed {
+    :set => not is_set
+    :signal_passed => is_set and not is_passed
+    :released => is_set and is_passed and not is_released
+  }
+}
+
 // Where a trouble was first seen: in which state, after which of the events, and in what step.
 data Sighting { from: Size, choice: Size, step: Step }
 
 data Exploration { search: Search<State>, sightings: Map<Trouble, Sighting>, coverage: Coverage }
 
 fn explore(railroad: Railroad, events: [Event], max_states: Size?) -> Exploration {
+  proved require meaning.are_events(railroad.junction, events)
   proved require every event: Event {
     if meaning.is_event(railroad.junction, event) { events.has(event) }
   }
@@ -196,6 +234,10 @@ fn explore(railroad: Railroad, events: [Event], max_states: Size?) -> Exploratio
   claim every _, sighting in result.sightings { sighting.from < result.search.examined }
   claim every behavior: Behavior {
     if answers_as(behavior) { is_thorough(railroad.junction, behavior, result) }
+  }
+
+  claim every behavior: Behavior {
+    if answers_as(behavior) { is_covered(railroad.junction, behavior, result) }
   }
 
   // Each state that counts as examined had every event played in it.
@@ -223,6 +265,12 @@ fn explore(railroad: Railroad, events: [Event], max_states: Size?) -> Exploratio
       }
     }
 
+    invariant every behavior: Behavior {
+      if answers_as(behavior) {
+        is_covered(railroad.junction, behavior, Exploration { search, sightings, coverage })
+      }
+    }
+
     invariant every state in search.states { state.keeps_routes_apart(railroad.junction) }
 
     steps = railroad.play(search.next(), events)
@@ -238,6 +286,22 @@ fn explore(railroad: Railroad, events: [Event], max_states: Size?) -> Exploratio
       }
     } by {
       stays_thorough(
+        railroad.junction,
+        behavior,
+        before,
+        Exploration { search, sightings, coverage },
+        events,
+        played,
+      )
+    }
+
+    prove adds_only(before.search, search, played)
+    prove every behavior: Behavior {
+      if answers_as(behavior) {
+        is_covered(railroad.junction, behavior, Exploration { search, sightings, coverage })
+      }
+    } by {
+      stays_covered(
         railroad.junction,
         behavior,
         before,

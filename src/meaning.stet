@@ -2,7 +2,8 @@
 //
 // It's written from README.md, and mustn't be merged with the code in railroad.stet that it checks.
 // The new rules are as locking.stet specifies them, and it takes the old module as it finds it.
-import ./layout { Layout, Place, Position, SectionId, Setting, TrainId }
+import ./coverage { Milestone }
+import ./layout { Layout, Place, Position, RouteId, SectionId, Setting, TrainId }
 import ./locking { Locks, Panel }
 import ./old_module { Relays, Yard }
 import ./railroad { Event, State, Step, Trouble }
@@ -213,4 +214,56 @@ pub spec fn causes(
   last = events.last() else return false
   state = reached(junction, behavior, events[..events.size - 1]) else return false
   are_events(junction, events) and has_trouble(junction, behavior, state, last, trouble)
+}
+
+// True if a change from `before` to `after` by this event brings the route to this milestone.
+pub spec fn is_milestone(
+  junction: Layout,
+  before: State,
+  event: Event,
+  after: State,
+  route: RouteId,
+  milestone: Milestone,
+) -> Bool {
+  if milestone == :set { return event == :set(route) }
+  :move(train) = event else return false
+  signal = junction.routes.get(route)?.signal else return false
+  stage_before = before.locks?.stages.get(route) else return false
+  stage_after = after.locks?.stages.get(route) else return false
+  stage_before != :idle
+    and if milestone == :signal_passed {
+      before.scene.trains.get(train) == signal
+    } else {
+      stage_after == :idle
+    }
+}
+
+// True if the event happens in this state, and brings the route to this milestone.
+pub spec fn has_milestone(
+  junction: Layout,
+  behavior: Behavior,
+  state: State,
+  event: Event,
+  route: RouteId,
+  milestone: Milestone,
+) -> Bool {
+  is_event(junction, event)
+    and state_after(junction, behavior, state, event) is some(after)
+    and is_milestone(junction, state, event, after, route, milestone)
+}
+
+// True if some sequence of events from the start brings the route to this milestone.
+pub spec fn can_meet(
+  junction: Layout,
+  behavior: Behavior,
+  route: RouteId,
+  milestone: Milestone,
+) -> Bool {
+  any events: List<Event> {
+    are_events(junction, events)
+      and reached(junction, behavior, events) is some(state)
+      and any event: Event {
+        has_milestone(junction, behavior, state, event, route, milestone)
+      }
+  }
 }
