@@ -120,6 +120,8 @@ answer to the same question**.
 - A pass finds every route that no sequence of events tests, and no other, each with the first
   reason that's true of it. They come once each, in the layout's order, and no other verdict has
   any. A route counts as set or released by the new rules' locks, since the old can't be read.
+- For each route that a pass doesn't name, some train can move on from its signal, and some train
+  can make a move that ends in its last section.
 
 These hold even if it doesn't.
 - A step that's granted has a danger exactly when trains collide, a switch moves under one, or the

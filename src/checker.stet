@@ -4,7 +4,7 @@ part proofs/checker, proofs/untested
 import runtime
 import tasks
 import ./coverage { Coverage, Milestone, Untested }
-import ./layout { Layout, RouteId }
+import ./layout { Layout, Place, Route, RouteId, SectionId }
 import ./meaning { answers_as, Behavior, can_meet, causes }
 import ./railroad { all_events, Event, Railroad, State, Step, Trouble }
 import ./replay { Turn }
@@ -101,6 +101,16 @@ pub fn survey(railroad: Railroad, max_states: Size? = none) -> Survey {
     }
   }
 
+  // The harm, told with no word of locks: a pass that's silent on a route that no train could use.
+  claim every behavior: Behavior {
+    if succeeds and answers_as(behavior) and result.verdict() == :passed {
+      every id, route in railroad.junction.routes {
+        is_traveled(railroad.junction, behavior, route)
+          or any it in result.untested { it.route == id }
+      }
+    }
+  }
+
   events = all_events(railroad.junction)
   found = explore(railroad, events, max_states)
   var findings = List<Finding>()
@@ -134,6 +144,16 @@ pub fn survey(railroad: Railroad, max_states: Size? = none) -> Survey {
     }
   } by {
     coverage_is_exact(railroad.junction, behavior, found)
+  }
+
+  prove every behavior: Behavior {
+    every id, route in railroad.junction.routes {
+      if can_meet(railroad.junction, behavior, id, :released) {
+        is_traveled(railroad.junction, behavior, route)
+      }
+    }
+  } by {
+    released_is_traveled(railroad.junction, behavior, id)
   }
 
   examined = found.search.examined
@@ -207,6 +227,25 @@ spec fn is_first_reason(junction: Layout, behavior: Behavior, untested: Untested
     :set => not is_set
     :signal_passed => is_set and not is_passed
     :released => is_set and is_passed and not is_released
+  }
+}
+
+// Some train can move on from the route's signal, and some train can move into its last section.
+spec fn is_traveled(junction: Layout, behavior: Behavior, route: Route) -> Bool {
+  (any to: SectionId { can_move(junction, behavior, route.signal, to) })
+    and route.sections.last() is some(last)
+    and any from: Place { can_move(junction, behavior, from, last) }
+}
+
+spec fn can_move(junction: Layout, behavior: Behavior, from: Place, to: SectionId) -> Bool {
+  any events: List<Event> {
+    meaning.are_events(junction, events)
+      and meaning.reached(junction, behavior, events) is some(state)
+      and any train, place in state.scene.trains {
+        place == from
+          and meaning.state_after(junction, behavior, state, :move(train)) is some(after)
+          and after.scene.trains.get(train)?.section == to
+      }
   }
 }
 

@@ -1,6 +1,8 @@
 // Why a pass names just the routes that no sequence of events tests.
 part of checker
 
+import ../locking
+
 // The state with this number is one event on from a state that was found before it.
 spec fn has_parent(junction: Layout, behavior: Behavior, search: Search<State>, id: Int) -> Bool {
   id < search.states.size and any from in 0..id {
@@ -192,5 +194,67 @@ proof fn coverage_is_exact(junction: Layout, behavior: Behavior, found: Explorat
     }
   } by {
     no_state_is_missed(junction, behavior, found, events)
+  }
+}
+
+// A move that's granted is one that a train can make, from where it stands to where it's asked for.
+proof fn move_is_made(junction: Layout, behavior: Behavior, events: [Event], event: Event) {
+  require events.size <= Size.max_items(), meaning.are_events(junction, events)
+  claim if meaning.reached(junction, behavior, events) is some(state)
+      and meaning.state_after(junction, behavior, state, event) is not none
+      and meaning.asked(behavior, state.scene, event) is some(:proceed(from, to)) {
+    can_move(junction, behavior, from, to)
+  }
+}
+
+proof fn in_use_was_passed(junction: Layout, behavior: Behavior, events: [Event], id: RouteId) {
+  require events.size <= Size.max_items(), meaning.are_events(junction, events)
+  require id < junction.routes.size
+  claim if meaning.reached(junction, behavior, events) is some(state)
+      and state.locks is some(locks)
+      and locks.stages.get(id) == locking.Stage.in_use {
+    any to: SectionId { can_move(junction, behavior, junction.routes[id].signal, to) }
+  }
+
+  if events.last() is some(last) {
+    in_use_was_passed(junction, behavior, events[..events.size - 1], id)
+    move_is_made(junction, behavior, events[..events.size - 1], last)
+  }
+}
+
+proof fn release_travels(
+  junction: Layout,
+  behavior: Behavior,
+  events: [Event],
+  event: Event,
+  id: RouteId,
+) {
+  require events.size <= Size.max_items(), meaning.are_events(junction, events)
+  require id < junction.routes.size
+  claim if meaning.reached(junction, behavior, events) is some(state)
+      and meaning.has_milestone(junction, behavior, state, event, id, :released) {
+    is_traveled(junction, behavior, junction.routes[id])
+  }
+
+  in_use_was_passed(junction, behavior, events, id)
+  move_is_made(junction, behavior, events, event)
+}
+
+proof fn released_is_traveled(junction: Layout, behavior: Behavior, id: RouteId) {
+  require id < junction.routes.size
+  claim if can_meet(junction, behavior, id, :released) {
+    is_traveled(junction, behavior, junction.routes[id])
+  }
+
+  prove every events: List<Event> {
+    every event: Event {
+      if meaning.are_events(junction, events)
+          and meaning.reached(junction, behavior, events) is some(state)
+          and meaning.has_milestone(junction, behavior, state, event, id, :released) {
+        is_traveled(junction, behavior, junction.routes[id])
+      }
+    }
+  } by {
+    release_travels(junction, behavior, events, event, id)
   }
 }
