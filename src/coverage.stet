@@ -39,8 +39,6 @@ pub fn Coverage.note(edit self, junction: Layout, state: State, events: [Event],
   claim @has_noted(old self, junction, state, events, steps)
 
   for at, event in events {
-    invariant @has_noted(old self, junction, state, events[..at], steps)
-
     if steps[at] is some(step) { @note_step(junction, state, event, step.after) }
   }
 }

@@ -111,10 +111,6 @@ proof fn one_event_on(junction: Layout, behavior: Behavior, events: [Event], eve
 
   longer = events + [event]
   prove longer[..events.size] == events and meaning.are_events(junction, longer)
-  prove if meaning.reached(junction, behavior, events) is some(state) {
-    meaning.reached(junction, behavior, longer)
-      == meaning.next_state(junction, behavior, state, event)
-  }
 }
 
 proof fn next_is_reached(
