@@ -11,12 +11,15 @@ None.
 3. A move by the old module that doesn't follow connected track is reported, and never trusted.
 4. A request that one set of rules grants and the other refuses is reported.
 5. The sequence that's shown for a trouble is the shortest there is.
-6. Every sequence that's shown replays to the same result.
+6. Every sequence that's shown replays to the same result, with the same train names.
 7. The new rules never lock two routes that need the same track, and never move a switch that's
    locked or that they can see a train on.
 8. A pass names every route that no sequence of events tests, and no other, each with its true
    reason. A route is tested if it's set and then released by a move. Canceling doesn't count.
 9. Untested routes never change a verdict, an exit code, the troubles or the count of states.
+10. A layout with entries passes only if no traffic, of any number of trains arriving in any order,
+    leads to trouble.
+11. A train appears only at an entry, and any that disappears other than by an exit is reported.
 
 ## Other rules
 - Each trouble is shown once, by one of its shortest sequences, and shorter ones come first. The
@@ -27,10 +30,20 @@ None.
 - No sequence is explored or replayed past a danger. A replay goes on past a refusal or a
   disagreement, and exits with 1 if any of its sequences has a trouble.
 - A search that found trouble and was cut short is FAILED, and also says that it's unfinished.
-- A layout with no train, or with trains that start in each other's way, is refused. So is a section
-  that forks more than once. A route that doesn't match the track is accepted, and then checked.
+- A layout with neither a train nor an entry, or with trains that start in each other's way, is
+  refused. So is a section that forks more than once. A route that doesn't match the track is
+  accepted, and then checked.
+- Where a signal stands at an exit, the mistake is in the signal's line. Where a train has an
+  arrival's name, it's in the train's line.
+- An arrival's number is written in plain digits, from 1 up and with no limit. So `Up-0` and `Up-01`
+  are free for a `train` line, and are otherwise a mistake in a replay.
 - Case counts in a name, but not whether an accent was typed with its letter or after it.
-- Trains never enter or leave the junction, and trains that are stuck for good aren't a trouble.
+- Trains that are stuck for good aren't a trouble.
+- An arrival is refused only for its own section. Neither set of rules looks at what crosses that,
+  or at a route that only sets a switch there.
+- A signal may face out of a one-way line. It holds a train until one of its routes is set.
+- The old module doesn't follow the track if it turns a train round at an open end.
+- States differ by which of the layout's own trains have left, but not by where they left.
 - A layout may pass though its trains can't get anywhere. Only a pass names untested routes, in the
   order of the `route` lines, each with the first reason that's true of it.
 - A train passes a route's signal by any move from there while that route is set, even a turn at a
