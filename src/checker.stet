@@ -38,16 +38,12 @@ pub fn Survey.verdict(self) -> Verdict {
 // Stops early after examining `max_states`, if its task is canceled, or if memory runs short.
 pub fn survey(railroad: Railroad, max_states: Size? = none) -> Survey {
   claim if succeeds and result.verdict() == :passed {
-    any explore(_, tried, _) returned found {
-      tried == all_events(railroad.junction)
-        and found.search.is_finished()
-        and found.sightings.is_empty()
-    }
+    any explore(_, _) returned found { found.search.is_finished() and found.sightings.is_empty() }
   }
 
   // The counts are the search's own, and states are left over only if it was told to stop.
   claim if succeeds {
-    any explore(_, _, _) returned found {
+    any explore(_, _) returned found {
       result.examined == found.search.examined
         and result.examined + result.unexamined == found.search.states.size
     }
@@ -111,15 +107,14 @@ pub fn survey(railroad: Railroad, max_states: Size? = none) -> Survey {
     }
   }
 
-  events = all_events(railroad.junction)
-  found = explore(railroad, events, max_states)
+  found = explore(railroad, max_states)
   var findings = List<Finding>()
   for trouble, sighting in found.sightings {
     // This is what makes a finding as short as the way to its first sighting.
     invariant every finding in findings { is_as_sighted(found, finding) }
 
-    choices = found.search.path_to(sighting.from) + [sighting.choice]
-    findings.push(confirm(railroad, trouble, choices.map(choice => events[choice]), sighting.step))
+    events = events_to(railroad.junction, found.search, sighting)
+    findings.push(confirm(railroad, trouble, events, sighting.step))
   }
 
   prove every behavior: Behavior {
@@ -232,19 +227,20 @@ spec fn is_first_reason(junction: Layout, behavior: Behavior, untested: Untested
 
 // Some train can move on from the route's signal, and some train can move into its last section.
 spec fn is_traveled(junction: Layout, behavior: Behavior, route: Route) -> Bool {
-  (any to: SectionId { can_move(junction, behavior, route.signal, to) })
+  (any to: SectionId? { can_move(junction, behavior, route.signal, to) })
     and route.sections.last() is some(last)
     and any from: Place { can_move(junction, behavior, from, last) }
 }
 
-spec fn can_move(junction: Layout, behavior: Behavior, from: Place, to: SectionId) -> Bool {
+// `to` is none for a move off the layout.
+spec fn can_move(junction: Layout, behavior: Behavior, from: Place, to: SectionId?) -> Bool {
   any events: List<Event> {
     meaning.are_events(junction, events)
       and meaning.reached(junction, behavior, events) is some(state)
       and any train, place in state.scene.trains {
         place == from
           and meaning.state_after(junction, behavior, state, :move(train)) is some(after)
-          and after.scene.trains.get(train)?.section == to
+          and after.scene.place_of(train)?.section == to
       }
   }
 }
@@ -254,12 +250,7 @@ data Sighting { from: Size, choice: Size, step: Step }
 
 data Exploration { search: Search<State>, sightings: Map<Trouble, Sighting>, coverage: Coverage }
 
-fn explore(railroad: Railroad, events: [Event], max_states: Size?) -> Exploration {
-  proved require meaning.are_events(railroad.junction, events)
-  proved require every event: Event {
-    if meaning.is_event(railroad.junction, event) { events.has(event) }
-  }
-
+fn explore(railroad: Railroad, max_states: Size?) -> Exploration {
   claim any Railroad.start(_) returned start { result.search.states.key_at(0) == start }
 
   claim result.search.examined == result.search.links.size
@@ -282,7 +273,8 @@ fn explore(railroad: Railroad, events: [Event], max_states: Size?) -> Exploratio
   // Each state that counts as examined had every event played in it.
   claim every id in 0..result.search.examined {
     any Railroad.play(_, state, played) returned _ {
-      state == result.search.states.key_at(id) and played == events
+      state == result.search.states.key_at(id)
+        and meaning.has_every_event(railroad.junction, state.scene, played)
     }
   }
 
@@ -312,6 +304,7 @@ fn explore(railroad: Railroad, events: [Event], max_states: Size?) -> Exploratio
 
     invariant every state in search.states { state.keeps_routes_apart(railroad.junction) }
 
+    events = all_events(railroad.junction, search.next().scene)
     steps = railroad.play(search.next(), events)
     spec before = Exploration { search, sightings, coverage }
     spec played = steps
@@ -424,6 +417,16 @@ fn successors(take steps: List<Step?>) -> List<State?> {
   }
 
   states
+}
+
+// Returns the events by which the search came to a trouble.
+fn events_to(junction: Layout, search: Search<State>, sighting: Sighting) -> List<Event> {
+  claim meaning.are_events(junction, result)
+    and result.size == search.links[sighting.from].depth + 1
+
+  choices = search.path_to(sighting.from).map(link => (link.from, link.choice))
+    + [(sighting.from, sighting.choice)]
+  choices.map(((id, choice)) => all_events(junction, search.states.key_at(id).scene)[choice])
 }
 
 // Plays the events again from the start, so that only a sequence that replays is ever shown.

@@ -242,3 +242,12 @@ test "junctions that pass have the untested routes that the model finds, for eve
   expect tested >= 10
   for milestone in coverage.Milestone.all { expect missed.count(it => it == milestone) >= 5 }
 }
+
+test "a fork with exits and random faults has the troubles that the model finds" (
+  faults: List<Fault>,
+) {
+  set_time_limit(120s)
+  var junction = notation.parse(fork + "\nexit at A facing west\nexit at C facing east")
+  for fault in faults { plant(edit junction, fault) }
+  expect_same_as_model(junction)
+}

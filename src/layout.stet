@@ -9,7 +9,7 @@ pub type Heading = east | west
 pub type Position = normal | reverse
 
 // What lies beyond one end of a section. A section with a fork is a switch.
-pub type End = buffer | joint(SectionId) | fork(normal: SectionId, reverse: SectionId)
+pub type End = buffer | exit | joint(SectionId) | fork(normal: SectionId, reverse: SectionId)
 
 // A train in a section that isn't detected is hidden from both sets of rules.
 pub data Section { name: Text, west: End = :buffer, east: End = :buffer, is_detected: Bool = true }
@@ -53,11 +53,13 @@ pub fn Section.end(self, heading: Heading) -> edit End {
 
 pub fn Section.is_switch(self) -> Bool { @west is :fork(_, _) or @east is :fork(_, _) }
 
-// Returns the section that the rails lead to from a place, or none at a buffer.
+pub fn Layout.end_ahead(self, place: Place) -> End { @sections[place.section].end(place.heading) }
+
+// Returns the section that the rails lead to from a place, or none where the drawing ends.
 // `positions` has an entry for every section, though only those of switches matter.
 pub fn Layout.ahead(self, place: Place, positions: [Position]) -> SectionId? {
-  match @sections[place.section].end(place.heading) {
-    :buffer => none
+  match @end_ahead(place) {
+    :buffer | :exit => none
     :joint(next) => next
     :fork(normal, other) => if positions[place.section] == :normal { normal } else { other }
   }

@@ -61,7 +61,7 @@ spec fn Locks.grants(self, junction: Layout, panel: Panel, request: Request) -> 
     :set(id) => junction.routes.get(id) is some(route) and @has_room(junction, panel, route)
     :cancel(id) => @stages.get(id) == Stage.cleared
     :throw(switch) => @is_free(junction, panel, switch)
-    :proceed(from, _) => (every signal in junction.signals { signal.place != from })
+    :proceed(from, _) | :leave(from) => (every signal in junction.signals { signal.place != from })
       or any id, stage in @stages { stage == :cleared and junction.routes[id].signal == from }
   }
 }
@@ -87,10 +87,10 @@ spec fn stage_after(junction: Layout, id: RouteId, stage: Stage, request: Reques
     :set(other) => if other == id { :cleared } else { stage }
     :cancel(other) => if other == id { :idle } else { stage }
     :throw(_) => stage
-    :proceed(from, to) => {
+    :proceed(from, _) | :leave(from) => {
       is_passed = route.signal == from and any signal in junction.signals { signal.place == from }
       if stage == :idle or (stage == :cleared and not is_passed) { return stage }
-      if route.sections.last() == to { :idle } else { :in_use }
+      if request is :proceed(_, to) and route.sections.last() == to { :idle } else { :in_use }
     }
   }
 }
@@ -125,6 +125,7 @@ pub fn Locks.decide(self, junction: Layout, panel: Panel, request: Request) -> L
     :cancel(route) => if @stages[route] == :cleared { @with_stage(route, :idle) } else { none }
     :throw(switch) => if @may_throw(junction, panel, switch) { self } else { none }
     :proceed(from, to) => @pass_train(junction, from, to)
+    :leave(from) => @pass_signal(junction, from)
   }
 }
 
@@ -171,18 +172,20 @@ fn Locks.may_throw(self, junction: Layout, panel: Panel, switch: SectionId) -> B
   not panel.occupied.has(switch)
 }
 
-// A train that passes a signal uses up its route. A move that ends in its last section releases it.
+// A train that passes a signal uses up its route.
+fn Locks.pass_signal(self, junction: Layout, from: Place) -> Locks? {
+  if not junction.signals.any(signal => signal.place == from) { return self }
+  @with_stage(try @cleared_route(junction, from), :in_use)
+}
+
+// A move that ends in the last section of a route that's in use releases it.
 fn Locks.pass_train(self, junction: Layout, from: Place, to: SectionId) -> Locks? {
   claim if result is some(after) {
     after.stages.size == @stages.size
       and every id, stage in @stages { stage != :idle or after.stages[id] == :idle }
   }
 
-  var stages = @stages
-  if junction.signals.any(signal => signal.place == from) {
-    stages[try @cleared_route(junction, from)] = :in_use
-  }
-
+  var stages = (try @pass_signal(junction, from)).stages
   for id, route in junction.routes {
     if stages[id] == :in_use and route.sections.last() == to { stages[id] = :idle }
   }

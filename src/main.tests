@@ -542,3 +542,47 @@ test "the safe samples have no untested route" {
     interlock("check layout", samples.text(each("passing-loop", "double-junction", "crossover")))
   expect result.output.starts_with("PASSED: no danger and no disagreement. Every")
 }
+
+const way_out = "track A B\nexit at B facing east\ntrain Red at A facing east"
+
+test "a train leaves by an exit, for good" {
+  expect interlock("replay layout events", way_out, "move Red\nmove Red\nmove Red") == Run {
+    code: 0,
+    output: """
+        1. move Red  # from A to B
+        2. move Red  # leaves from B
+        3. move Red  # refused
+      No trouble in 3 events.
+      """,
+  }
+
+  expect interlock("check layout", way_out).output.ends_with("examined (3 states).")
+}
+
+test "the old module may take a train off only at an open end, and has to there" {
+  OldModule.advance.answer_next(none)
+  expect interlock("replay layout events", way_out, "move Red") == Run {
+    code: 1,
+    output: """
+        1. move Red  # leaves from A
+      DANGER under both sets of rules: the old module takes train Red off the layout from A facing east, which doesn't follow the track
+      """,
+  }
+
+  OldModule.advance.answer_next(layout.Place { section: 1, heading: :west })
+  expect interlock("replay layout events", way_out.replace("at A", "at B"), "move Red") == Run {
+    code: 1,
+    output: """
+        1. move Red  # turns round in B
+      DANGER under both sets of rules: the old module moves train Red from B facing east to B facing west, which doesn't follow the track
+      """,
+  }
+}
+
+test "old rules that hold a train at an exit disagree with the new" {
+  OldModule.decide.answer_next([none])
+  result = interlock("replay layout events", way_out.replace("at A", "at B"), "move Red")
+  expect result.code == 1
+    and result.output.lines().last()
+      == "DISAGREEMENT: the new rules grant a move off the layout from B, and the old rules refuse"
+}

@@ -13,7 +13,7 @@ import ./safety { Scene }
 // One way that the old module could behave, as a table of its answers. It may be right or wrong.
 pub spec data Behavior {
   idle: Relays,
-  moves: SpecMap<(Place, List<Position>), Place>,
+  moves: SpecMap<(Place, List<Position>), Place>,               // Taking a train off has no entry.
   grants: SpecMap<(Relays, List<SectionId>, Request), Relays>,  // A refusal has no entry.
 } where idle.size <= Size.max_items()
 
@@ -33,7 +33,7 @@ pub spec fn answers_as(behavior: Behavior) -> Bool {
 
 // Every train is where the layout puts it, every switch is normal, and no route is set.
 pub spec fn start(junction: Layout, behavior: Behavior) -> State {
-  trains = junction.trains.map(train => train.start)
+  trains = junction.trains.map(train => some(train.start))
   scene = Scene { trains, positions: junction.sections.map(_ => Position.normal) }
   State { scene, relays: behavior.idle, locks: Locks(junction) }
 }
@@ -45,8 +45,9 @@ pub spec fn asked(behavior: Behavior, scene: Scene, event: Event) -> Request? {
     :cancel(route) => :cancel(route)
     :throw(switch) => :throw(switch)
     :move(train) => {
-      from = try scene.trains.get(train)
-      :proceed(from, (try behavior.moves.get((from, scene.positions))).section)
+      from = try scene.place_of(train)
+      to = behavior.moves.get((from, scene.positions)) else return :leave(from)
+      :proceed(from, to.section)
     }
   }
 }
@@ -54,7 +55,7 @@ pub spec fn asked(behavior: Behavior, scene: Scene, event: Event) -> Request? {
 // The sections in which the rules see a train.
 pub spec fn detected(junction: Layout, scene: Scene) -> [SectionId] {
   scene.trains
-    .map(train => train.section)
+    .filter_map(train => train?.section)
     .filter(id => junction.sections.get(id) is some(section) and section.is_detected)
 }
 
@@ -96,7 +97,7 @@ pub spec fn changed(junction: Layout, behavior: Behavior, scene: Scene, event: E
       Scene { ..scene, positions: scene.positions.with_item_at(switch, other) }
     }
     :move(train) => {
-      to = try behavior.moves.get((try scene.trains.get(train), scene.positions))
+      to = behavior.moves.get((try scene.place_of(train), scene.positions))
       Scene { ..scene, trains: scene.trains.with_item_at(train, to) }
     }
   }
@@ -174,11 +175,11 @@ pub spec fn is_outcome(
     }
 }
 
-// True if a signaler or a driver could ask for this.
+// True if a signaler or a driver could ask for this. A move is refused if its train isn't there.
 pub spec fn is_event(junction: Layout, event: Event) -> Bool {
   match event {
     :set(route) | :cancel(route) => route < junction.routes.size
-    :move(train) => train < junction.trains.size
+    :move(_) => true
     :throw(id) => junction.sections.get(id) is some(section)
       and (section.west is :fork(_, _) or section.east is :fork(_, _))
   }
@@ -186,6 +187,15 @@ pub spec fn is_event(junction: Layout, event: Event) -> Bool {
 
 pub spec fn are_events(junction: Layout, events: [Event]) -> Bool {
   every event in events { is_event(junction, event) }
+}
+
+// These events leave out nothing but the moves of trains that aren't there.
+pub spec fn has_every_event(junction: Layout, scene: Scene, events: [Event]) -> Bool {
+  every event: Event {
+    if is_event(junction, event) {
+      events.has(event) or (event is :move(train) and scene.place_of(train) is none)
+    }
+  }
 }
 
 // Nothing follows an event that's refused or has a danger.
@@ -232,7 +242,7 @@ pub spec fn is_milestone(
   stage_after = after.locks?.stages.get(route) else return false
   stage_before != :idle
     and if milestone == :signal_passed {
-      before.scene.trains.get(train) == signal
+      before.scene.place_of(train) == signal
     } else {
       stage_after == :idle
     }

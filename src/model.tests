@@ -8,7 +8,7 @@ import ./layout { Heading, Layout, Place }
 import ./railroad { Problem, Rules }
 import ./request { Request }
 
-data World { trains: List<Place>, reversed: List<Bool>, set: List<Bool>, entered: List<Bool> }
+data World { trains: List<Place?>, reversed: List<Bool>, set: List<Bool>, entered: List<Bool> }
 
 // How many states some rules can reach, the fewest events that lead to each problem, and the routes
 // that no sequence tests.
@@ -21,7 +21,7 @@ data Change { world: World, request: Request, next: World }
 pub fn explore(junction: Layout, rules: Rules) -> Reach {
   no_routes = List.filled(junction.routes.size, false)
   start = World {
-    trains: junction.trains.map(train => train.start),
+    trains: junction.trains.map(train => some(train.start)),
     reversed: List.filled(junction.sections.size, false),
     set: no_routes,
     entered: no_routes,
@@ -70,10 +70,14 @@ fn untested(junction: Layout, changes: [Change]) -> List<Untested> {
   found
 }
 
+fn standing(world: World) -> List<Place> { world.trains.filter_map(train => train) }
+
 fn requests(junction: Layout, world: World) -> List<Request> {
-  var all = world.trains.map(
-    from => Request.proceed(from, beyond(junction, world, from.section, from.heading))
-  )
+  var all = standing(world).map(from => match beyond(junction, world, from.section, from.heading) {
+    some(to) => Request.proceed(from, to)
+    none => Request.leave(from)
+  })
+
   for route in 0..junction.routes.size { all.extend([Request.set(route), Request.cancel(route)]) }
   for id, section in junction.sections {
     if section.east is :fork(_, _) or section.west is :fork(_, _) { all.push(:throw(id)) }
@@ -82,14 +86,15 @@ fn requests(junction: Layout, world: World) -> List<Request> {
   all
 }
 
-// Returns the section itself at a buffer.
-fn beyond(junction: Layout, world: World, section: Size, heading: Heading) -> Size {
+// Returns the section itself at a buffer, and none at an open end.
+fn beyond(junction: Layout, world: World, section: Size, heading: Heading) -> Size? {
   match if heading == :east {
     junction.sections[section].east
   } else {
     junction.sections[section].west
   } {
     :buffer => section
+    :exit => none
     :joint(next) => next
     :fork(normal, other) => if world.reversed[section] { other } else { normal }
   }
@@ -100,12 +105,14 @@ fn touch(junction: Layout, a: Size, b: Size) -> Bool {
 }
 
 fn grants(junction: Layout, world: World, request: Request, is_new: Bool) -> Bool {
-  seen = world.trains.map(train => train.section).filter(id => junction.sections[id].is_detected)
+  seen = standing(world).map(train => train.section).filter(id => junction.sections[id].is_detected)
   var locked = List<layout.Route>(), is_cleared = false
   for id, route in junction.routes {
     if not world.set[id] { continue }
     locked.push(route)
-    if request is :proceed(from, _) and route.signal == from and not world.entered[id] {
+    if request is :proceed(from, _) | :leave(from)
+        and route.signal == from
+        and not world.entered[id] {
       is_cleared = true
     }
   }
@@ -114,7 +121,8 @@ fn grants(junction: Layout, world: World, request: Request, is_new: Bool) -> Boo
     :cancel(id) => world.set[id] and not world.entered[id]
     :throw(id) =>
       not seen.has(id) and not locked.any(it => it.settings.any(held => held.switch == id))
-    :proceed(from, _) => is_cleared or junction.signals.all(signal => signal.place != from)
+    :proceed(from, _) | :leave(from) =>
+      is_cleared or junction.signals.all(signal => signal.place != from)
     :set(id) if is_new => new_rules_set(junction, world, junction.routes[id], locked, seen)
     :set(id) => not world.set[id]
       and junction.routes[id].conflicts.all(other => not world.set[other])
@@ -147,6 +155,9 @@ fn happen(junction: Layout, world: World, request: Request) -> (World, List<Prob
       next.set[id] = true
       for it in junction.routes[id].settings { next.reversed[it.switch] = it.position == :reverse }
     }
+    :leave(from) => for edit train in next.trains {
+      if train == from { train = none }
+    }
     :proceed(from, section) => {
       back: Heading = if from.heading == :east { :west } else { :east }
       to = Place { section, heading: if section == from.section { back } else { from.heading } }
@@ -157,9 +168,9 @@ fn happen(junction: Layout, world: World, request: Request) -> (World, List<Prob
       for edit train in next.trains {
         if train == from {
           train = to
-        } else if touch(junction, train.section, section) {
+        } else if train is some(other) and touch(junction, other.section, section) {
           dangers.push(
-            :danger(:collision(min(train.section, section), max(train.section, section)))
+            :danger(:collision(min(other.section, section), max(other.section, section)))
           )
         }
       }
@@ -174,7 +185,7 @@ fn happen(junction: Layout, world: World, request: Request) -> (World, List<Prob
     }
   }
 
-  for train in world.trains {
+  for train in standing(world) {
     if world.reversed[train.section] != next.reversed[train.section] {
       dangers.push(:danger(:switch_under_train(train.section)))
     }

@@ -13,6 +13,7 @@ table Keyword | form: Str {
   switch      | "switch SECTION normal SECTION reverse SECTION"
   crossing    | "crossing SECTION SECTION"
   undetected  | "undetected SECTION..."
+  exit        | "exit at SECTION facing east|west"
   signal      | "signal NAME at SECTION facing east|west"
   route       | "route NAME from SIGNAL over SECTION... [SWITCH=normal|reverse]..."
   conflict    | "conflict ROUTE with ROUTE..."
@@ -83,6 +84,7 @@ fn Draft.add(edit self, keyword: Keyword, line: Line) {
     ["undetected", _, ..] => for name in line.words[1..] {
       @layout.sections[@sections.find(line, name)].is_detected = false
     }
+    ["exit", "at", section, "facing", heading] => @add_exit(line, @place(line, section, heading))
     ["signal", name, "at", section, "facing", heading] =>
       @add_signal(line, name, @place(line, section, heading))
     ["route", name, "from", signal, "over", _, ..] =>
@@ -156,12 +158,23 @@ fn Draft.add_crossing(edit self, line: Line, first: Str, second: Str) {
   @layout.crossings.push((@sections.find(line, first), @sections.find(line, second)))
 }
 
+fn Draft.add_exit(edit self, line: Line, place: Place) {
+  edit section = @layout.sections[place.section]
+  end = "the {place.heading.name} end of {section.name}"
+  match section.end(place.heading) {
+    :buffer => section.end(place.heading) = :exit
+    :exit => fail line.mistake("{end} is already an exit")
+    :joint(_) | :fork(_, _) => fail line.mistake("{end} joins track")
+  }
+}
+
 fn Draft.add_signal(edit self, line: Line, name: Str, place: Place) {
   @signals.declare(line, name)
   if @layout.signals.first_where(signal => signal.place == place) is some(other) {
     fail line.mistake("signal {other.name} already stands there")
   }
 
+  if @layout.end_ahead(place) == :exit { fail line.mistake("a signal can't face out of an exit") }
   @layout.signals.push(Signal { name, place })
 }
 

@@ -148,3 +148,22 @@ test "the usual ways to space a file are all accepted" {
   expect parse(fork.replace("\n", each("\r\n", "\r\r\n", "\n\u{c}\n", " # a\u{a0}b\u{200b}\n")))
     == parse(fork)
 }
+
+test "an exit opens the end that its trains face" {
+  junction = parse(fork + "exit at A facing west\nexit at B facing east")
+  expect junction.sections.map(it => it.west == :exit) == [true, false, false, false]
+  expect junction.sections.map(it => it.east == :exit) == [false, false, true, false]
+}
+
+test "an exit needs a free end, with no other exit and no signal" {
+  expect mistake_in("exit at A facing east") == "5: the east end of A joins track"
+  expect mistake_in("exit at P facing east") == "5: the east end of P joins track"
+  expect mistake_in("exit at B facing east\ntrack B D") == "5: the east end of B joins track"
+  expect mistake_in("exit Down at B facing east") == "5: expected: exit at SECTION facing east|west"
+
+  exit = "exit at B facing east\n"
+  expect mistake_in(exit + exit) == "6: the east end of B is already an exit"
+  expect mistake_in("signal S at B facing east\n" + exit) == "5: a signal can't face out of an exit"
+  expect mistake_in("signal S at B facing west\n" + exit) == "none"
+  expect parse("track B\n" + exit) fails Mistake { line: none, message: "there's no train" }
+}

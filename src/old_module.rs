@@ -27,11 +27,11 @@ impl Yard {
         self.table.idle_relays()
     }
 
-    pub fn advance(&self, train: &Place, positions: &[Position]) -> Place {
+    pub fn advance(&self, train: &Place, positions: &[Position]) -> Option<Place> {
         let reversed: Vec<bool> = positions.iter().map(|&it| it == Position::Reverse).collect();
-        let next = self.track.advance(old_place(train), &reversed);
+        let next = self.track.advance(old_place(train), &reversed)?;
         let heading = if next.eastbound { Heading::East } else { Heading::West };
-        Place { section: next.section, heading }
+        Some(Place { section: next.section, heading })
     }
 
     pub fn decide(
@@ -52,6 +52,7 @@ impl Yard {
             Request::Proceed { from, to } => {
                 self.table.pass_train(&mut relays, old_place(from), *to)
             }
+            Request::Leave(from) => self.table.pass_signal(&mut relays, old_place(from)),
         };
         is_granted.then_some(relays)
     }
@@ -64,6 +65,7 @@ fn old_place(place: &Place) -> track::Place {
 fn old_end(end: &End) -> track::End {
     match *end {
         End::Buffer => track::End::Buffer,
+        End::Exit => track::End::Open,
         End::Joint(section) => track::End::Joint(section),
         End::Fork { normal, reverse } => track::End::Fork { normal, reverse },
     }

@@ -15,8 +15,9 @@ pub port OldModule {
 
   Yard.idle_relays(self) readonly -> Relays
 
-  // Returns where a train is after one move. Nothing promises that there's track to that place.
-  Yard.advance(self, train: Place, positions: [Position]) readonly -> Place
+  // Returns where a train is after one move, or none if it's taken off the layout. Nothing promises
+  // that the track leads there.
+  Yard.advance(self, train: Place, positions: [Position]) readonly -> Place?
 
   // Decides each request by itself, from the same relays. Each answer is the relays after a request
   // that's granted, or none if it's refused. They're asked together because a call is costly.

@@ -1,4 +1,5 @@
 // These tests call the real Rust code, in its sandbox.
+import ./notation
 import ./samples { place, route, section }
 
 test "a train follows the switch that it's on, and turns round at a buffer" {
@@ -12,6 +13,24 @@ test "a train follows the switch that it's on, and turns round at a buffer" {
   expect yard.advance(on_switch, positions) == place(junction, "Loop", :east)
   expect yard.advance(place(junction, "P1", :west), positions) == place(junction, "West", :west)
   expect yard.advance(place(junction, "West", :west), positions) == place(junction, "West", :east)
+}
+
+test "a train is taken off at an exit, and that releases no route" {
+  junction = notation.parse("""
+    track A B C
+    exit at C facing east
+    signal S at A facing east
+    route R from S over B C
+    train 1 at A facing east
+    """)
+  yard = Yard.open(junction)
+  last = place(junction, "C", :east)
+  expect yard.advance(last, [:normal, :normal, :normal]) is none
+
+  cleared = yard.decide(yard.idle_relays(), [], [:set(0)])[0] else panic("the route is free")
+  in_use = yard.decide(cleared, [], [:proceed(place(junction, "A", :east), 1)])[0]
+    else panic("the signal is clear")
+  expect yard.decide(in_use, [], [:leave(last)])[0] == in_use
 }
 
 test "the old rules follow the layout's control table" {

@@ -75,23 +75,24 @@ pub fn Railroad.start(self) -> State {
   }
 
   scene = Scene {
-    trains: @junction.trains.map(train => train.start),
+    trains: @junction.trains.map(train => some(train.start)),
     positions: List.filled(@junction.sections.size, Position.normal),
   }
 
   State { scene, relays: @yard.idle_relays(), locks: Locks(@junction) }
 }
 
-// Returns everything that a signaler or a driver could ask for.
-pub fn all_events(junction: Layout) -> List<Event> {
+// Returns everything that a signaler or a driver could ask for in this scene.
+pub fn all_events(junction: Layout, scene: Scene) -> List<Event> {
   claim meaning.are_events(junction, result)
-  claim every event: Event {
-    if meaning.is_event(junction, event) { result.has(event) }
-  }
+  claim meaning.has_every_event(junction, scene, result)
 
   var events = List<Event>()
   for route in 0..junction.routes.size { events.push(:set(route)) }
-  for train in 0..junction.trains.size { events.push(:move(train)) }
+  for train, place in scene.trains {
+    if place is not none { events.push(:move(train)) }
+  }
+
   for id, section in junction.sections {
     if section.is_switch() { events.push(:throw(id)) }
   }
@@ -101,7 +102,8 @@ pub fn all_events(junction: Layout) -> List<Event> {
     events.has(:set(route)) and events.has(:cancel(route))
   }
 
-  prove every train in 0..junction.trains.size { events.has(:move(train)) }
+  prove every train, place in scene.trains { place is none or events.has(:move(train)) }
+
   prove every id, section in junction.sections {
     if section.is_switch() { events.has(:throw(id)) }
   }
@@ -136,9 +138,10 @@ pub fn Railroad.play(self, state: State, events: [Event]) -> List<Step?> {
   }
 
   scene = state.scene
-  occupied =
-    scene.trains.map(train => train.section).filter(id => @junction.sections[id].is_detected)
-  destinations = scene.trains.map(train => @yard.advance(train, scene.positions))
+  occupied = scene.trains
+    .filter_map(train => train?.section)
+    .filter(id => @junction.sections[id].is_detected)
+  destinations = scene.trains.map(train => @yard.advance(try train, scene.positions))
   requests = events.map(event => request_for(event, scene, destinations))
   var old_answers = if state.relays is some(relays) {
     @yard.decide(relays, occupied, requests)
@@ -193,18 +196,23 @@ pub spec fn spares_switches(junction: Layout, before: State, after: State) -> Bo
   }
 }
 
-spec fn are_destinations(behavior: Behavior, scene: Scene, destinations: [Place]) -> Bool {
+spec fn are_destinations(behavior: Behavior, scene: Scene, destinations: [Place?]) -> Bool {
   destinations.size == scene.trains.size and every id, train in scene.trains {
-    behavior.moves.get((train, scene.positions)) == destinations[id]
+    if train is some(from) {
+      behavior.moves.get((from, scene.positions)) == destinations[id]
+    }
   }
 }
 
-fn request_for(event: Event, scene: Scene, destinations: [Place]) -> Request {
+fn request_for(event: Event, scene: Scene, destinations: [Place?]) -> Request {
   match event {
     :set(route) => :set(route)
     :cancel(route) => :cancel(route)
     :throw(switch) => :throw(switch)
-    :move(train) => :proceed(scene.trains[train], destinations[train].section)
+    :move(train) => {
+      from = scene.trains[train] else panic("only a train that's there can move")
+      if destinations[train] is some(to) { :proceed(from, to.section) } else { :leave(from) }
+    }
   }
 }
 
@@ -215,7 +223,7 @@ fn carry_out(
   junction: Layout,
   before: State,
   event: Event,
-  destinations: [Place],
+  destinations: [Place?],
   take answers: Answers,
 ) -> Step? {
   spec old_grants = (old answers).relays is not none
@@ -241,7 +249,7 @@ fn carry_out(
   }
 }
 
-fn scene_after(junction: Layout, take scene: Scene, event: Event, destinations: [Place]) -> Scene {
+fn scene_after(junction: Layout, take scene: Scene, event: Event, destinations: [Place?]) -> Scene {
   claim every behavior: Behavior {
     if are_destinations(behavior, old scene, destinations) {
       meaning.changed(junction, behavior, old scene, event) == result

@@ -52,7 +52,8 @@ pub fn play(railroad: Railroad, events: [Event]) -> List<Turn> {
       }
     }
 
-    outcome = railroad.play(state, [event])[0]
+    has_left = event is :move(train) and state.scene.place_of(train) is none
+    outcome = if has_left { none } else { railroad.play(state, [event])[0] }
     turns.push(Turn { event, before: state.scene, step: outcome })
     step = outcome else continue
     if not step.dangers.is_empty() {
@@ -86,7 +87,8 @@ pub fn spell(junction: Layout, event: Event) -> Text {
 // Reads an event from each line. It may follow a number such as "3.", as it does in a report, and
 // then each "1." begins another sequence. There's always a sequence, though it may be empty.
 pub fn parse(junction: Layout, text: Str) -> List<List<Event>> {
-  known = Map.of(railroad.all_events(junction), event => (spell(junction, event), event))
+  start = Scene { trains: junction.trains.map(train => some(train.start)), positions: [] }
+  known = Map.of(railroad.all_events(junction, start), event => (spell(junction, event), event))
   var sequences = List<List<Event>>(), events = List<Event>()
   for line in lines.split(text) {
     number = event_number(line)

@@ -4,7 +4,7 @@ import ./samples
 
 test "every event reads back as it's written" {
   junction = samples.load("passing-loop")
-  events = railroad.all_events(junction)
+  events = railroad.all_events(junction, Railroad(junction).start().scene)
   expect events.size == 8 + 2 + 2 + 8
   expect parse(junction, events.map(event => spell(junction, event)).join("\n")) == [events]
   expect parse(junction, "\n  12. move   Blue  # East to P2\n") == [[:move(1)]]

@@ -3,46 +3,49 @@
 import ./layout { Layout, Place, Position, SectionId, TrainId }
 
 // Where each train is, and how each section's switch lies. A section with none counts as normal.
-pub data Scene { trains: List<Place>, positions: List<Position> }
+// A train that has left is none.
+pub data Scene { trains: List<Place?>, positions: List<Position> }
 
 pub type Danger =
-  | off_track(from: Place, to: Place)
+  | off_track(from: Place, to: Place?)  // `to` is none if the train was taken off the layout.
   | switch_under_train(SectionId)
   | collision(SectionId, SectionId)  // The sections differ at a crossing, and the lower is first.
 
-// Returns true if one move can take a train between these places. It turns round at a buffer, and
-// otherwise needs the rails at both sides of the joint to lie its way.
-pub fn follows_track(junction: Layout, positions: [Position], from: Place, to: Place) -> Bool {
+// Returns none if there's no such train on the layout.
+pub fn Scene.place_of(self, train: TrainId) -> Place? { try @trains.get(train) }
+
+// Returns true if one move can take a train between these places. It turns round at a buffer,
+// leaves at an open end, and otherwise needs the rails at both sides of the joint to lie its way.
+pub fn follows_track(junction: Layout, positions: [Position], from: Place, to: Place?) -> Bool {
   claim result == is_on_rails(junction, positions, from, to)
 
+  if junction.end_ahead(from) is :exit { return to is none }
   next = junction.ahead(from, positions)
     else return to == Place { ..from, heading: from.heading.opposite() }
 
   to == Place { ..from, section: next }
-    and junction.ahead(Place { ..to, heading: to.heading.opposite() }, positions) == from.section
+    and junction.ahead(Place { section: next, heading: from.heading.opposite() }, positions)
+      == from.section
 }
 
-pub spec fn is_on_rails(junction: Layout, positions: [Position], from: Place, to: Place) -> Bool {
+pub spec fn is_on_rails(junction: Layout, positions: [Position], from: Place, to: Place?) -> Bool {
   here = junction.sections.get(from.section) else return false
-  there = junction.sections.get(to.section) else return false
-  (exit, entry) = if from.heading == :east {
-    (here.east, there.west)
-  } else {
-    (here.west, there.east)
+  way_out = if from.heading == :east { here.east } else { here.west }
+  next = to else return way_out is :exit
+  there = junction.sections.get(next.section) else return false
+  way_in = if from.heading == :east { there.west } else { there.east }
+  if way_out is :buffer {
+    return next.section == from.section and next.heading != from.heading
   }
 
-  if exit is :buffer {
-    return to.section == from.section and to.heading != from.heading
-  }
-
-  to.heading == from.heading
-    and leads_to(exit, positions.get(from.section), to.section)
-    and leads_to(entry, positions.get(to.section), from.section)
+  next.heading == from.heading
+    and leads_to(way_out, positions.get(from.section), next.section)
+    and leads_to(way_in, positions.get(next.section), from.section)
 }
 
 pub spec fn leads_to(end: layout.End, position: Position?, section: SectionId) -> Bool {
   match end {
-    :buffer => false
+    :buffer | :exit => false
     :joint(next) => next == section
     :fork(normal, other) => section == if position == Position.normal { normal } else { other }
   }
@@ -69,23 +72,25 @@ pub spec fn is_danger(
   danger: Danger,
 ) -> Bool {
   match danger {
-    :off_track(from, to) => mover is some(train)
-      and before.trains.get(train) == from
-      and after.trains.get(train) == to
+    :off_track(from, to) => is_move(before, after, mover, from, to)
       and not is_on_rails(junction, before.positions, from, to)
     :switch_under_train(id) => moves_under_train(before, after, id)
     :collision(a, b) => trains_collide(junction, after, a, b)
   }
 }
 
+pub spec fn is_move(before: Scene, after: Scene, mover: TrainId?, from: Place, to: Place?) -> Bool {
+  mover is some(train) and before.place_of(train) == from and after.place_of(train) == to
+}
+
 pub spec fn moves_under_train(before: Scene, after: Scene, switch: SectionId) -> Bool {
   before.positions.get(switch) != after.positions.get(switch)
-    and any train in before.trains { train.section == switch }
+    and any train in before.trains { train?.section == switch }
 }
 
 pub spec fn trains_collide(junction: Layout, scene: Scene, a: SectionId, b: SectionId) -> Bool {
   a <= b and junction.fouls(a, b) and any i, first in scene.trains {
-    any j, second in scene.trains { i != j and first.section == a and second.section == b }
+    any j, second in scene.trains { i != j and first?.section == a and second?.section == b }
   }
 }
 
@@ -97,53 +102,57 @@ pub spec fn is_harmless(junction: Layout, before: Scene, after: Scene, mover: Tr
 
 pub spec fn stays_on_rails(junction: Layout, before: Scene, after: Scene, mover: TrainId?) -> Bool {
   train = mover else return true
-  from = before.trains.get(train) else return false
-  to = after.trains.get(train) else return false
-  is_on_rails(junction, before.positions, from, to)
+  from = before.place_of(train) else return false
+  is_on_rails(junction, before.positions, from, after.place_of(train))
 }
 
 pub spec fn switches_keep_still(before: Scene, after: Scene) -> Bool {
   every train in before.trains {
-    before.positions.get(train.section) == after.positions.get(train.section)
+    if train is some(place) {
+      before.positions.get(place.section) == after.positions.get(place.section)
+    }
   }
 }
 
 pub spec fn trains_are_apart(junction: Layout, scene: Scene) -> Bool {
   every i, train in scene.trains {
-    every j in 0..i { not junction.fouls(train.section, scene.trains[j].section) }
+    every j in 0..i {
+      if train is some(a) and scene.trains[j] is some(b) {
+        not junction.fouls(a.section, b.section)
+      }
+    }
   }
 }
 
 // No harm is left out of the kinds of Danger.
 pub proof fn harm_is_a_danger(junction: Layout, before: Scene, after: Scene, mover: TrainId?) {
-  require if mover is some(train) { train < before.trains.size and train < after.trains.size }
+  require if mover is some(train) { before.place_of(train) is not none }
   require every danger: Danger { not is_danger(junction, before, after, mover, danger) }
   claim is_harmless(junction, before, after, mover)
 
-  if mover is some(train) {
-    prove not is_danger(
-      junction,
-      before,
-      after,
-      mover,
-      :off_track(before.trains[train], after.trains[train]),
-    )
+  if mover is some(train) and before.place_of(train) is some(from) {
+    prove not is_danger(junction, before, after, mover, :off_track(from, after.place_of(train)))
   }
 
   prove every train in before.trains {
-    not is_danger(junction, before, after, mover, :switch_under_train(train.section))
+    if train is some(place) {
+      not is_danger(junction, before, after, mover, :switch_under_train(place.section))
+    }
   }
 
-  prove every a in after.trains {
-    every b in after.trains {
-      not is_danger(junction, before, after, mover, :collision(a.section, b.section))
+  prove every first in after.trains {
+    every second in after.trains {
+      if first is some(a) and second is some(b) {
+        not is_danger(junction, before, after, mover, :collision(a.section, b.section))
+      }
     }
   }
 }
 
 fn off_track(junction: Layout, before: Scene, after: Scene, mover: TrainId?) -> List<Danger> {
   train = mover else return []
-  (from, to) = (before.trains[train], after.trains[train])
+  from = before.trains[train] else panic("only a train that's there can move")
+  to = after.trains[train]
   if follows_track(junction, before.positions, from, to) { [] } else { [:off_track(from, to)] }
 }
 
@@ -156,9 +165,8 @@ fn switches_under_trains(before: Scene, after: Scene) -> List<Danger> {
 
   var found = List<Danger>()
   for train in before.trains {
-    if before.positions[train.section] != after.positions[train.section] {
-      found.push(:switch_under_train(train.section))
-    }
+    id = train?.section else continue
+    if before.positions[id] != after.positions[id] { found.push(:switch_under_train(id)) }
   }
 
   found
@@ -179,7 +187,7 @@ fn collisions(junction: Layout, scene: Scene) -> List<Danger> {
         every y in 0..x { covers(junction, found, scene.trains[x], scene.trains[y]) }
       }
 
-      (a, b) = (train.section, scene.trains[j].section)
+      (some(a), some(b)) = (train?.section, scene.trains[j]?.section) else continue
       if junction.fouls(a, b) { found.push(:collision(min(a, b), max(a, b))) }
     }
   }
@@ -193,7 +201,7 @@ spec fn are_collisions(junction: Layout, scene: Scene, found: [Danger]) -> Bool 
   }
 }
 
-spec fn covers(junction: Layout, found: [Danger], first: Place, second: Place) -> Bool {
-  (a, b) = (first.section, second.section)
+spec fn covers(junction: Layout, found: [Danger], first: Place?, second: Place?) -> Bool {
+  (some(a), some(b)) = (first?.section, second?.section) else return true
   not junction.fouls(a, b) or found.has(:collision(min(a, b), max(a, b)))
 }

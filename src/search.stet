@@ -146,16 +146,16 @@ pub spec fn follow(edges: [List<Int?>], from: Int, choices: [Size]) -> Int? {
   follow(edges, try edge, choices[1..])
 }
 
-// Returns choices that lead from the start to a state. `no_way_is_shorter` says they're the fewest.
-pub fn Search.path_to(self, id: Size) -> List<Size> {
+// Returns links that lead from the start to a state. `no_way_is_shorter` says they're the fewest.
+pub fn Search.path_to(self, id: Size) -> List<Link> {
   require id < @links.size
-  claim follow(@edges, 0, result) == id and result.size == @links[id].depth
+  claim follow(@edges, 0, result.map(link => link.choice)) == id and result.size == @links[id].depth
 
-  var path = List<Size>(), at = id
+  var path = List<Link>(), at = id
   while at != 0 {
-    invariant follow(@edges, at, path) == id
+    invariant follow(@edges, at, path.map(link => link.choice)) == id
 
-    path.insert(0, @links[at].choice)
+    path.insert(0, @links[at])
     at = @links[at].from
   }
 

@@ -27,9 +27,9 @@ test "every node that can be reached is found once, by a shortest path" (
   for id in 0..search.examined {
     path = search.path_to(id)
     var node = 0
-    for choice in path {
-      expect arrows[choice].0 == node
-      node = arrows[choice].1
+    for link in path {
+      expect arrows[link.choice].0 == node and search.states.key_at(link.from) == node
+      node = arrows[link.choice].1
     }
 
     expect node == search.states.key_at(id) and path.size == expected[node]

@@ -96,8 +96,10 @@ fn remarks(junction: Layout, turn: Turn) -> Text {
       parts.push("signal {signal_name(junction, junction.routes[route].signal)} clears")
     :cancel(_) => parts.push("the route is released")
     :throw(_) => {}
-    :move(train) =>
-      parts.push(journey(junction, turn.before.trains[train], step.after.scene.trains[train]))
+    :move(train) => {
+      from = turn.before.trains[train] else panic("only a train that's there can move")
+      parts.push(journey(junction, from, step.after.scene.trains[train]))
+    }
   }
 
   for id, position in step.after.scene.positions {
@@ -110,8 +112,9 @@ fn remarks(junction: Layout, turn: Turn) -> Text {
   parts.join(", ")
 }
 
-fn journey(junction: Layout, from: Place, to: Place) -> Text {
+fn journey(junction: Layout, from: Place, destination: Place?) -> Text {
   start = section_name(junction, from.section)
+  to = destination else return "leaves from {start}"
   if from.section == to.section and from.heading != to.heading { return "turns round in {start}" }
   "from {start} to {section_name(junction, to.section)}"
 }
@@ -154,9 +157,14 @@ fn danger_text(junction: Layout, before: Scene, after: Scene, danger: Danger) ->
   }
 }
 
-fn off_track_text(junction: Layout, before: Scene, from: Place, to: Place) -> Text {
+fn off_track_text(junction: Layout, before: Scene, from: Place, destination: Place?) -> Text {
   train = trains_in(junction, before, [from.section])
-  (start, end) = (section_name(junction, from.section), section_name(junction, to.section))
+  start = section_name(junction, from.section)
+  to = destination
+    else return "the old module takes {train} off the layout from {start} facing {from.heading.name}, "
+      + "which doesn't follow the track"
+
+  end = section_name(junction, to.section)
   if junction.ahead(from, before.positions) == to.section and from.heading == to.heading {
     position = before.positions[to.section].name
     return "{train} runs from {start} through switch {end}, which lies {position} against it"
@@ -173,6 +181,7 @@ fn request_text(junction: Layout, request: Request) -> Text {
     :throw(switch) => "a throw of switch {section_name(junction, switch)}"
     :proceed(from, to) =>
       "a move from {section_name(junction, from.section)} to {section_name(junction, to)}"
+    :leave(from) => "a move off the layout from {section_name(junction, from.section)}"
   }
 }
 
@@ -185,7 +194,7 @@ table rules_name(rules: Rules) -> Str {
 fn trains_in(junction: Layout, scene: Scene, sections: [SectionId]) -> Text {
   var names = List<Text>()
   for train, place in scene.trains {
-    if sections.has(place.section) { names.push(junction.trains[train].name) }
+    if place is some(it) and sections.has(it.section) { names.push(junction.trains[train].name) }
   }
 
   "{if names.size == 1 { "train" } else { "trains" }} {names.join(" and ")}"

@@ -57,8 +57,8 @@ impl ControlTable {
         !occupied.contains(&switch) && !self.rows.iter().zip(relays).any(holds)
     }
 
-    /// Lets a train go on to a section, unless a signal holds it.
-    pub fn pass_train(&self, relays: &mut [u8], from: Place, to: usize) -> bool {
+    /// Lets a train go from its place, unless a signal holds it. This releases no route.
+    pub fn pass_signal(&self, relays: &mut [u8], from: Place) -> bool {
         let mut may_go = !self.signals.contains(&from);
         for (row, relay) in self.rows.iter().zip(relays.iter_mut()) {
             if row.signal == from && *relay == CLEARED {
@@ -66,7 +66,12 @@ impl ControlTable {
                 may_go = true;
             }
         }
-        if !may_go {
+        may_go
+    }
+
+    /// Lets a train go on to a section, unless a signal holds it.
+    pub fn pass_train(&self, relays: &mut [u8], from: Place, to: usize) -> bool {
+        if !self.pass_signal(relays, from) {
             return false;
         }
         for (row, relay) in self.rows.iter().zip(relays.iter_mut()) {

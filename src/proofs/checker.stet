@@ -136,9 +136,11 @@ proof fn stays_thorough(
     if outcome is some(step) { is_noted(after.sightings, step) }
   }
 
-  require every event: Event {
-    if meaning.is_event(junction, event) { events.has(event) }
-  }
+  require meaning.has_every_event(
+    junction,
+    before.search.states.key_at(before.search.examined).scene,
+    events,
+  )
 
   require every at, event in events {
     meaning.is_outcome(

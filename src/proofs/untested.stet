@@ -68,9 +68,11 @@ proof fn stays_covered(
     steps,
   )
   require meaning.are_events(junction, events)
-  require every event: Event {
-    if meaning.is_event(junction, event) { events.has(event) }
-  }
+  require meaning.has_every_event(
+    junction,
+    before.search.states.key_at(before.search.examined).scene,
+    events,
+  )
 
   require every at, event in events {
     meaning.is_outcome(
@@ -198,8 +200,12 @@ proof fn move_is_made(junction: Layout, behavior: Behavior, events: [Event], eve
   require events.size <= Size.max_items(), meaning.are_events(junction, events)
   claim if meaning.reached(junction, behavior, events) is some(state)
       and meaning.state_after(junction, behavior, state, event) is not none
-      and meaning.asked(behavior, state.scene, event) is some(:proceed(from, to)) {
-    can_move(junction, behavior, from, to)
+      and meaning.asked(behavior, state.scene, event) is some(request) {
+    match request {
+      :proceed(from, to) => can_move(junction, behavior, from, to)
+      :leave(from) => can_move(junction, behavior, from, none)
+      else => true
+    }
   }
 }
 
@@ -209,7 +215,7 @@ proof fn in_use_was_passed(junction: Layout, behavior: Behavior, events: [Event]
   claim if meaning.reached(junction, behavior, events) is some(state)
       and state.locks is some(locks)
       and locks.stages.get(id) == locking.Stage.in_use {
-    any to: SectionId { can_move(junction, behavior, junction.routes[id].signal, to) }
+    any to: SectionId? { can_move(junction, behavior, junction.routes[id].signal, to) }
   }
 
   if events.last() is some(last) {
