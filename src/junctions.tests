@@ -56,7 +56,7 @@ fn with_leg(section: Section, heading: Heading, leg: Size, is_normal: Bool) -> E
 // Returns the sections that an end joins, with a fork's normal leg first.
 pub fn legs(end: End) -> List<Size> {
   match end {
-    :buffer | :exit => []
+    :buffer | :exit | :one_way => []
     :joint(next) => [next]
     :fork(normal, other) => [normal, other]
   }

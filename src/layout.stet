@@ -1,21 +1,31 @@
-// A junction as it's drawn: its track, its signals and routes, and where its trains start.
-// Track runs from west to east. Everything is numbered by its place in the Layout's lists.
+// A junction as it's drawn: its track, its signals and routes, and where its trains start and
+// enter. Track runs from west to east. Everything is numbered by its place in the Layout's lists.
 
 pub type SectionId = Size
 pub type RouteId = Size
+pub type EntryId = Size
 pub type TrainId = Size
 
 pub type Heading = east | west
 pub type Position = normal | reverse
 
-// What lies beyond one end of a section. A section with a fork is a switch.
-pub type End = buffer | exit | joint(SectionId) | fork(normal: SectionId, reverse: SectionId)
+// What lies beyond one end of a section. A section with a fork is a switch. An entry's end
+// is `one_way`, unless it's an exit as well.
+pub type End =
+  | buffer
+  | exit
+  | one_way
+  | joint(SectionId)
+  | fork(normal: SectionId, reverse: SectionId)
 
 // A train in a section that isn't detected is hidden from both sets of rules.
 pub data Section { name: Text, west: End = :buffer, east: End = :buffer, is_detected: Bool = true }
 
 pub data Place { section: SectionId, heading: Heading }
 pub data Train { name: Text, start: Place }
+
+// `place` is where a train stands once it has arrived.
+pub data Entry { name: Text, place: Place }
 
 // A signal holds a train at its place until one of its routes is set.
 pub data Signal { name: Text, place: Place }
@@ -37,6 +47,7 @@ pub data Layout {
   signals: List<Signal> = [],
   routes: List<Route> = [],
   trains: List<Train> = [],
+  entries: List<Entry> = [],
 }
 
 pub fn Heading.opposite(self) -> Heading {
@@ -59,7 +70,7 @@ pub fn Layout.end_ahead(self, place: Place) -> End { @sections[place.section].en
 // `positions` has an entry for every section, though only those of switches matter.
 pub fn Layout.ahead(self, place: Place, positions: [Position]) -> SectionId? {
   match @end_ahead(place) {
-    :buffer | :exit => none
+    :buffer | :exit | :one_way => none
     :joint(next) => next
     :fork(normal, other) => if positions[place.section] == :normal { normal } else { other }
   }

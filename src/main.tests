@@ -586,3 +586,22 @@ test "old rules that hold a train at an exit disagree with the new" {
     and result.output.lines().last()
       == "DISAGREEMENT: the new rules grant a move off the layout from B, and the old rules refuse"
 }
+
+test "a train that leaves by a one-way line is a danger, unless a signal holds it" {
+  junction = """
+    track A B C
+    entry Up at A facing east
+    signal Stop at A facing west
+    route Away from Stop over C
+    train Red at A facing west
+    """
+  expect interlock("replay layout events", junction, "move Red\nset Away\nmove Red") == Run {
+    code: 1,
+    output: """
+        1. move Red  # refused
+        2. set Away  # signal Stop clears
+        3. move Red  # leaves from A
+      DANGER under both sets of rules: train Red leaves from A against the traffic
+      """,
+  }
+}

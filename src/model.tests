@@ -94,10 +94,14 @@ fn beyond(junction: Layout, world: World, section: Size, heading: Heading) -> Si
     junction.sections[section].west
   } {
     :buffer => section
-    :exit => none
+    :exit | :one_way => none
     :joint(next) => next
     :fork(normal, other) => if world.reversed[section] { other } else { normal }
   }
+}
+
+fn is_exit(section: layout.Section, heading: Heading) -> Bool {
+  (if heading == :east { section.east } else { section.west }) == :exit
 }
 
 fn touch(junction: Layout, a: Size, b: Size) -> Bool {
@@ -155,8 +159,15 @@ fn happen(junction: Layout, world: World, request: Request) -> (World, List<Prob
       next.set[id] = true
       for it in junction.routes[id].settings { next.reversed[it.switch] = it.position == :reverse }
     }
-    :leave(from) => for edit train in next.trains {
-      if train == from { train = none }
+    :leave(from) => {
+      if junction.entries.any(it => it.place.section == from.section and it.place != from)
+          and not is_exit(junction.sections[from.section], from.heading) {
+        dangers.push(:danger(:against_traffic(from)))
+      }
+
+      for edit train in next.trains {
+        if train == from { train = none }
+      }
     }
     :proceed(from, section) => {
       back: Heading = if from.heading == :east { :west } else { :east }

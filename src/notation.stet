@@ -3,7 +3,7 @@
 // This refuses track that couldn't be built, and names that mean nothing. It accepts any route,
 // since finding out whether the routes are safe is the checker's job.
 import unicode
-import ./layout { End, Heading, Layout, Place, Position, Route, Section, SectionId }
+import ./layout { End, Entry, Heading, Layout, Place, Position, Route, Section, SectionId }
 import ./layout { Setting, Signal, Train }
 import ./lines { Line, Mistake }
 
@@ -13,6 +13,7 @@ table Keyword | form: Str {
   switch      | "switch SECTION normal SECTION reverse SECTION"
   crossing    | "crossing SECTION SECTION"
   undetected  | "undetected SECTION..."
+  entry       | "entry NAME at SECTION facing east|west"
   exit        | "exit at SECTION facing east|west"
   signal      | "signal NAME at SECTION facing east|west"
   route       | "route NAME from SIGNAL over SECTION... [SWITCH=normal|reverse]..."
@@ -21,7 +22,7 @@ table Keyword | form: Str {
 }
 
 // The names of one kind of thing, in the order that they were declared.
-type Names { kind: Text, known: Set<Text> = Set() }
+type Names { kind: Text, article: Text = "a", known: Set<Text> = Set() }
 
 fn Names.declare(edit self, line: Line, name: Str) {
   if name.chars.any(c => c.is_unsafe_to_print()) {
@@ -39,7 +40,9 @@ fn Names.declare(edit self, line: Line, name: Str) {
     fail line.mistake("a name can't have = in it, as {name} does")
   }
 
-  if not @known.add(name) { fail line.mistake("there's already a {@kind} named {name}") }
+  if not @known.add(name) {
+    fail line.mistake("there's already {@article} {@kind} named {name}")
+  }
 }
 
 fn Names.find(self, line: Line, name: Str) -> Size {
@@ -51,6 +54,7 @@ type Draft {
   sections: Names = Names { kind: "section" },
   signals: Names = Names { kind: "signal" },
   routes: Names = Names { kind: "route" },
+  entries: Names = Names { kind: "entry", article: "an" },
   trains: Names = Names { kind: "train" },
 
   // The forks that have no `switch` line yet, each with the number of the line that made it.
@@ -84,7 +88,10 @@ fn Draft.add(edit self, keyword: Keyword, line: Line) {
     ["undetected", _, ..] => for name in line.words[1..] {
       @layout.sections[@sections.find(line, name)].is_detected = false
     }
-    ["exit", "at", section, "facing", heading] => @add_exit(line, @place(line, section, heading))
+    ["entry", name, "at", section, "facing", heading] =>
+      @add_entry(line, name, @place(line, section, heading))
+    ["exit", "at", section, "facing", heading] =>
+      @open_end(line, @place(line, section, heading), :exit)
     ["signal", name, "at", section, "facing", heading] =>
       @add_signal(line, name, @place(line, section, heading))
     ["route", name, "from", signal, "over", _, ..] =>
@@ -158,13 +165,22 @@ fn Draft.add_crossing(edit self, line: Line, first: Str, second: Str) {
   @layout.crossings.push((@sections.find(line, first), @sections.find(line, second)))
 }
 
-fn Draft.add_exit(edit self, line: Line, place: Place) {
-  edit section = @layout.sections[place.section]
-  end = "the {place.heading.name} end of {section.name}"
-  match section.end(place.heading) {
-    :buffer => section.end(place.heading) = :exit
-    :exit => fail line.mistake("{end} is already an exit")
+// Trains come in by the end that's behind them.
+fn Draft.add_entry(edit self, line: Line, name: Str, place: Place) {
+  @entries.declare(line, name)
+  @open_end(line, Place { ..place, heading: place.heading.opposite() }, :one_way)
+  @layout.entries.push(Entry { name, place })
+}
+
+// Entries are read first, so an end that's both finishes as an exit.
+fn Draft.open_end(edit self, line: Line, facing_out: Place, opened: End) {
+  edit section = @layout.sections[facing_out.section]
+  end = "the {facing_out.heading.name} end of {section.name}"
+  match section.end(facing_out.heading) {
     :joint(_) | :fork(_, _) => fail line.mistake("{end} joins track")
+    :exit => fail line.mistake("{end} is already an exit")
+    :one_way if opened == :one_way => fail line.mistake("{end} is already an entry")
+    :buffer | :one_way => section.end(facing_out.heading) = opened
   }
 }
 

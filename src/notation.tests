@@ -167,3 +167,28 @@ test "an exit needs a free end, with no other exit and no signal" {
   expect mistake_in("signal S at B facing west\n" + exit) == "none"
   expect parse("track B\n" + exit) fails Mistake { line: none, message: "there's no train" }
 }
+
+test "an entry opens the end behind its trains, which may be an exit too" {
+  entry = "entry Up at A facing east"
+  junction = parse(fork + entry)
+  expect junction.entries == [Entry { name: "Up", place: Place { section: 0, heading: :east } }]
+  expect junction.sections[0].west == :one_way
+
+  exit = "exit at A facing west"
+  both = parse(fork + each("{entry}\n{exit}", "{exit}\n{entry}"))
+  expect both.entries == junction.entries and both.sections[0].west == :exit
+}
+
+test "an entry needs a free end and a name of its own" {
+  expect mistake_in("entry Up at A facing west") == "5: the east end of A joins track"
+  expect mistake_in("entry at A facing east")
+    == "5: expected: entry NAME at SECTION facing east|west"
+
+  entry = "entry Up at A facing east\n"
+  expect mistake_in(entry + "entry Up at B facing west") == "6: there's already an entry named Up"
+  expect mistake_in(entry + "entry In at A facing east")
+    == "6: the west end of A is already an entry"
+  expect mistake_in(entry + "exit at A facing west\nentry In at A facing east")
+    == "7: the west end of A is already an entry"
+  expect mistake_in(entry + "signal S at A facing west") == "none"
+}

@@ -65,7 +65,7 @@ fn old_place(place: &Place) -> track::Place {
 fn old_end(end: &End) -> track::End {
     match *end {
         End::Buffer => track::End::Buffer,
-        End::Exit => track::End::Open,
+        End::Exit | End::OneWay => track::End::Open,
         End::Joint(section) => track::End::Joint(section),
         End::Fork { normal, reverse } => track::End::Fork { normal, reverse },
     }

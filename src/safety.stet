@@ -8,6 +8,7 @@ pub data Scene { trains: List<Place?>, positions: List<Position> }
 
 pub type Danger =
   | off_track(from: Place, to: Place?)  // `to` is none if the train was taken off the layout.
+  | against_traffic(Place)              // A train left by a one-way line.
   | switch_under_train(SectionId)
   | collision(SectionId, SectionId)  // The sections differ at a crossing, and the lower is first.
 
@@ -19,7 +20,7 @@ pub fn Scene.place_of(self, train: TrainId) -> Place? { try @trains.get(train) }
 pub fn follows_track(junction: Layout, positions: [Position], from: Place, to: Place?) -> Bool {
   claim result == is_on_rails(junction, positions, from, to)
 
-  if junction.end_ahead(from) is :exit { return to is none }
+  if junction.end_ahead(from) is :exit | :one_way { return to is none }
   next = junction.ahead(from, positions)
     else return to == Place { ..from, heading: from.heading.opposite() }
 
@@ -31,7 +32,7 @@ pub fn follows_track(junction: Layout, positions: [Position], from: Place, to: P
 pub spec fn is_on_rails(junction: Layout, positions: [Position], from: Place, to: Place?) -> Bool {
   here = junction.sections.get(from.section) else return false
   way_out = if from.heading == :east { here.east } else { here.west }
-  next = to else return way_out is :exit
+  next = to else return way_out is :exit | :one_way
   there = junction.sections.get(next.section) else return false
   way_in = if from.heading == :east { there.west } else { there.east }
   if way_out is :buffer {
@@ -45,7 +46,7 @@ pub spec fn is_on_rails(junction: Layout, positions: [Position], from: Place, to
 
 pub spec fn leads_to(end: layout.End, position: Position?, section: SectionId) -> Bool {
   match end {
-    :buffer | :exit => false
+    :buffer | :exit | :one_way => false
     :joint(next) => next == section
     :fork(normal, other) => section == if position == Position.normal { normal } else { other }
   }
@@ -58,7 +59,7 @@ pub fn dangers(junction: Layout, before: Scene, after: Scene, mover: TrainId?) -
     result.has(danger) == is_danger(junction, before, after, mover, danger)
   }
 
-  off_track(junction, before, after, mover)
+  wrong_move(junction, before, after, mover)
     + switches_under_trains(before, after)
     + collisions(junction, after)
 }
@@ -74,6 +75,8 @@ pub spec fn is_danger(
   match danger {
     :off_track(from, to) => is_move(before, after, mover, from, to)
       and not is_on_rails(junction, before.positions, from, to)
+    :against_traffic(from) =>
+      is_move(before, after, mover, from, none) and faces_one_way_line(junction, from)
     :switch_under_train(id) => moves_under_train(before, after, id)
     :collision(a, b) => trains_collide(junction, after, a, b)
   }
@@ -81,6 +84,11 @@ pub spec fn is_danger(
 
 pub spec fn is_move(before: Scene, after: Scene, mover: TrainId?, from: Place, to: Place?) -> Bool {
   mover is some(train) and before.place_of(train) == from and after.place_of(train) == to
+}
+
+pub spec fn faces_one_way_line(junction: Layout, place: Place) -> Bool {
+  here = junction.sections.get(place.section) else return false
+  (if place.heading == :east { here.east } else { here.west }) is :one_way
 }
 
 pub spec fn moves_under_train(before: Scene, after: Scene, switch: SectionId) -> Bool {
@@ -95,15 +103,16 @@ pub spec fn trains_collide(junction: Layout, scene: Scene, a: SectionId, b: Sect
 }
 
 pub spec fn is_harmless(junction: Layout, before: Scene, after: Scene, mover: TrainId?) -> Bool {
-  stays_on_rails(junction, before, after, mover)
+  moves_safely(junction, before, after, mover)
     and switches_keep_still(before, after)
     and trains_are_apart(junction, after)
 }
 
-pub spec fn stays_on_rails(junction: Layout, before: Scene, after: Scene, mover: TrainId?) -> Bool {
+pub spec fn moves_safely(junction: Layout, before: Scene, after: Scene, mover: TrainId?) -> Bool {
   train = mover else return true
   from = before.place_of(train) else return false
   is_on_rails(junction, before.positions, from, after.place_of(train))
+    and not faces_one_way_line(junction, from)
 }
 
 pub spec fn switches_keep_still(before: Scene, after: Scene) -> Bool {
@@ -132,6 +141,7 @@ pub proof fn harm_is_a_danger(junction: Layout, before: Scene, after: Scene, mov
 
   if mover is some(train) and before.place_of(train) is some(from) {
     prove not is_danger(junction, before, after, mover, :off_track(from, after.place_of(train)))
+    prove not is_danger(junction, before, after, mover, :against_traffic(from))
   }
 
   prove every train in before.trains {
@@ -149,11 +159,12 @@ pub proof fn harm_is_a_danger(junction: Layout, before: Scene, after: Scene, mov
   }
 }
 
-fn off_track(junction: Layout, before: Scene, after: Scene, mover: TrainId?) -> List<Danger> {
+fn wrong_move(junction: Layout, before: Scene, after: Scene, mover: TrainId?) -> List<Danger> {
   train = mover else return []
   from = before.trains[train] else panic("only a train that's there can move")
   to = after.trains[train]
-  if follows_track(junction, before.positions, from, to) { [] } else { [:off_track(from, to)] }
+  if not follows_track(junction, before.positions, from, to) { return [:off_track(from, to)] }
+  if junction.end_ahead(from) is :one_way { [:against_traffic(from)] } else { [] }
 }
 
 fn switches_under_trains(before: Scene, after: Scene) -> List<Danger> {

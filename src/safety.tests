@@ -61,3 +61,23 @@ test "trains collide in one section or on a crossing, and a jump is a danger as 
   expect dangers_of_move(junction, a, c, other: c) == [:off_track(a, c), :collision(2, 2)]
   expect dangers_of_move(junction, a, a, other: c) == [:off_track(a, a)]
 }
+
+test "a train may go only by an exit, and can't turn round at an open end" {
+  junction = notation.parse("""
+    track A B
+    track C
+    entry Up at A facing east
+    exit at B facing east
+    train 1 at A facing east
+    """)
+  (from, expected): (Place, List<Danger>) = each(
+    (place(junction, "B", :east), []),
+    (place(junction, "A", :west), [:against_traffic(place(junction, "A", :west))]),
+    (place(junction, "A", :east), [:off_track(place(junction, "A", :east), none)]),
+    (place(junction, "C", :east), [:off_track(place(junction, "C", :east), none)]),
+  )
+  before = Scene { trains: [from], positions: all_normal(junction) }
+  expect dangers(junction, before, Scene { ..before, trains: [none] }, 0) == expected
+  expect allowed_moves(junction, before.positions, place(junction, "A", :west)).is_empty()
+  expect allowed_moves(junction, before.positions, place(junction, "B", :east)).is_empty()
+}

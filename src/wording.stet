@@ -154,6 +154,10 @@ fn danger_text(junction: Layout, before: Scene, after: Scene, danger: Danger) ->
     :switch_under_train(id) =>
       "switch {section_name(junction, id)} moves under {trains_in(junction, before, [id])}"
     :off_track(from, to) => off_track_text(junction, before, from, to)
+    :against_traffic(from) => {
+      train = trains_in(junction, before, [from.section])
+      "{train} leaves from {section_name(junction, from.section)} against the traffic"
+    }
   }
 }
 
