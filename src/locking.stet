@@ -63,6 +63,9 @@ spec fn Locks.grants(self, junction: Layout, panel: Panel, request: Request) -> 
     :throw(switch) => @is_free(junction, panel, switch)
     :proceed(from, _) | :leave(from) => (every signal in junction.signals { signal.place != from })
       or any id, stage in @stages { stage == :cleared and junction.routes[id].signal == from }
+    :enter(section) => not panel.occupied.has(section) and every id, stage in @stages {
+      stage == :idle or every locked in junction.routes[id].sections { locked != section }
+    }
   }
 }
 
@@ -86,7 +89,7 @@ spec fn stage_after(junction: Layout, id: RouteId, stage: Stage, request: Reques
   match request {
     :set(other) => if other == id { :cleared } else { stage }
     :cancel(other) => if other == id { :idle } else { stage }
-    :throw(_) => stage
+    :throw(_) | :enter(_) => stage
     :proceed(from, _) | :leave(from) => {
       is_passed = route.signal == from and any signal in junction.signals { signal.place == from }
       if stage == :idle or (stage == :cleared and not is_passed) { return stage }
@@ -126,6 +129,7 @@ pub fn Locks.decide(self, junction: Layout, panel: Panel, request: Request) -> L
     :throw(switch) => if @may_throw(junction, panel, switch) { self } else { none }
     :proceed(from, to) => @pass_train(junction, from, to)
     :leave(from) => @pass_signal(junction, from)
+    :enter(section) => if @may_enter(junction, panel, section) { self } else { none }
   }
 }
 
@@ -170,6 +174,14 @@ fn Locks.may_throw(self, junction: Layout, panel: Panel, switch: SectionId) -> B
   }
 
   not panel.occupied.has(switch)
+}
+
+fn Locks.may_enter(self, junction: Layout, panel: Panel, section: SectionId) -> Bool {
+  for route, stage in @stages {
+    if stage != :idle and junction.routes[route].sections.has(section) { return false }
+  }
+
+  not panel.occupied.has(section)
 }
 
 // A train that passes a signal uses up its route.

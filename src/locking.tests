@@ -74,3 +74,21 @@ test "a route lets one train by, and holds its switch until that train arrives" 
   expect verdicts(junction, [], [:set(id), start, start, :cancel(id), throw, arrive, throw])
     == [true, true, false, false, false, true, true]
 }
+
+test "an arrival needs its own section to be clear and not locked, and nothing else" {
+  junction = notation.parse(separate_lines)
+  arrivals = ["A0", "A1", "B1", "P"].map(name => Request.enter(section(junction, name)))
+  expect verdicts(junction, ["A1"], arrivals) == [true, false, true, true]
+  expect verdicts(junction, [], sets(junction, ["A", "C"]) + arrivals)[2..]
+    == [true, false, true, true]
+}
+
+test "a route keeps arrivals out until it's released, which a train that leaves doesn't do" {
+  junction = samples.load("passing-loop")
+  enter = Request.enter(section(junction, "Main"))
+  start = Request.proceed(place(junction, "West", :east), section(junction, "P1"))
+  leave = Request.leave(place(junction, "P2", :east))
+  arrive = Request.proceed(place(junction, "P1", :east), section(junction, "Main"))
+  requests = sets(junction, ["West-Main"]) + [start, enter, leave, enter, arrive, enter]
+  expect verdicts(junction, [], requests) == [true, true, false, true, false, true, true]
+}

@@ -127,6 +127,7 @@ fn grants(junction: Layout, world: World, request: Request, is_new: Bool) -> Boo
       not seen.has(id) and not locked.any(it => it.settings.any(held => held.switch == id))
     :proceed(from, _) | :leave(from) =>
       is_cleared or junction.signals.all(signal => signal.place != from)
+    :enter(id) => not seen.has(id) and not locked.any(it => it.sections.has(id))
     :set(id) if is_new => new_rules_set(junction, world, junction.routes[id], locked, seen)
     :set(id) => not world.set[id]
       and junction.routes[id].conflicts.all(other => not world.set[other])
@@ -159,6 +160,7 @@ fn happen(junction: Layout, world: World, request: Request) -> (World, List<Prob
       next.set[id] = true
       for it in junction.routes[id].settings { next.reversed[it.switch] = it.position == :reverse }
     }
+    :enter(_) => {}
     :leave(from) => {
       if junction.entries.any(it => it.place.section == from.section and it.place != from)
           and not is_exit(junction.sections[from.section], from.heading) {

@@ -52,6 +52,7 @@ impl Yard {
             Request::Proceed { from, to } => {
                 self.table.pass_train(&mut relays, old_place(from), *to)
             }
+            Request::Enter(section) => self.table.may_enter(&relays, occupied, *section),
             Request::Leave(from) => self.table.pass_signal(&mut relays, old_place(from)),
         };
         is_granted.then_some(relays)

@@ -55,4 +55,7 @@ test "the old rules follow the layout's control table" {
   )
   expect answers.map(answer => answer is not none) == [true, true, true, false, false]
   expect answers[0] == idle
+
+  arrivals = ["West", "Main", "East"].map(name => Request.enter(section(junction, name)))
+  expect yard.decide(cleared, [section(junction, "East")], arrivals) == [cleared, none, none]
 }

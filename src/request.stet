@@ -7,3 +7,4 @@ pub type Request =
   | throw(SectionId)                     // Move one switch to its other position.
   | proceed(from: Place, to: SectionId)  // A train wants to move, and a signal may hold it.
   | leave(Place)                         // The same, for a move that takes it off the layout.
+  | enter(SectionId)                     // A train wants to arrive in this section.

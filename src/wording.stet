@@ -185,6 +185,7 @@ fn request_text(junction: Layout, request: Request) -> Text {
     :throw(switch) => "a throw of switch {section_name(junction, switch)}"
     :proceed(from, to) =>
       "a move from {section_name(junction, from.section)} to {section_name(junction, to)}"
+    :enter(section) => "an arrival in {section_name(junction, section)}"
     :leave(from) => "a move off the layout from {section_name(junction, from.section)}"
   }
 }

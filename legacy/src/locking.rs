@@ -57,6 +57,12 @@ impl ControlTable {
         !occupied.contains(&switch) && !self.rows.iter().zip(relays).any(holds)
     }
 
+    /// Says whether a train may arrive in a section from beyond the drawing.
+    pub fn may_enter(&self, relays: &[u8], occupied: &[usize], section: usize) -> bool {
+        let locks = |(row, &relay): (&Row, &u8)| relay != IDLE && row.sections.contains(&section);
+        !occupied.contains(&section) && !self.rows.iter().zip(relays).any(locks)
+    }
+
     /// Lets a train go from its place, unless a signal holds it. This releases no route.
     pub fn pass_signal(&self, relays: &mut [u8], from: Place) -> bool {
         let mut may_go = !self.signals.contains(&from);
@@ -109,6 +115,18 @@ mod tests {
         assert!(!table.set_route(&mut relays, &[], 0));
         assert!(table.cancel_route(&mut relays, 1));
         assert!(table.set_route(&mut relays, &[], 0));
+    }
+
+    #[test]
+    fn a_train_arrives_only_in_a_section_that_is_clear_and_not_locked() {
+        let (table, mut relays) = (table(), table().idle_relays());
+        assert!(table.may_enter(&relays, &[], 2));
+        assert!(!table.may_enter(&relays, &[2], 2));
+        assert!(table.set_route(&mut relays, &[], 0));
+        assert!(!table.may_enter(&relays, &[], 2));
+        assert!(table.pass_train(&mut relays, SIGNAL, 1));
+        assert!(!table.may_enter(&relays, &[1], 2));
+        assert!(table.may_enter(&relays, &[1], 3));
     }
 
     #[test]
