@@ -6,6 +6,7 @@ import unicode
 import ./layout { End, Entry, Heading, Layout, Place, Position, Route, Section, SectionId }
 import ./layout { Setting, Signal, Train }
 import ./lines { Line, Mistake }
+import ./naming
 
 // Lines are read in this order, wherever they stand in the file.
 table Keyword | form: Str {
@@ -241,6 +242,10 @@ fn Draft.add_conflicts(edit self, line: Line, name: Str, others: [Text]) {
 
 fn Draft.add_train(edit self, line: Line, name: Str, start: Place) {
   @trains.declare(line, name)
+  if naming.read_arrival(@layout, name) is not none {
+    fail line.mistake("a train can't be named {name}, since an arrival could be")
+  }
+
   for other in @layout.trains {
     if @layout.fouls(other.start.section, start.section) {
       fail line.mistake("train {other.name} is in the way")

@@ -192,3 +192,12 @@ test "an entry needs a free end and a name of its own" {
     == "7: the west end of A is already an entry"
   expect mistake_in(entry + "signal S at A facing west") == "none"
 }
+
+test "a train can't have a name that an arrival could" {
+  entry = "\nentry Up at A facing east"
+  taken = each("Up-1", "Up-10", "Up-123456789012345678901234567890")
+  expect mistake_in("train {taken} at B facing west{entry}")
+    == "5: a train can't be named {taken}, since an arrival could be"
+  expect mistake_in("train {each("Up", "Up-0", "Up-01", "Down-1")} at B facing west{entry}")
+    == "none"
+}
