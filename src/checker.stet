@@ -5,10 +5,11 @@ import runtime
 import tasks
 import ./coverage { Coverage, Milestone, Untested }
 import ./layout { Layout, Place, Route, RouteId, SectionId }
-import ./meaning { answers_as, Behavior, can_meet, causes }
+import ./meaning { answers_as, Behavior, can_meet, causes, orders_cause }
 import ./railroad { all_events, Event, Railroad, State, Step, Trouble }
 import ./replay { Turn }
-import ./safety
+import ./roster { Order, Roster }
+import ./safety { Scene }
 import ./search { Search }
 
 // A trouble, and the replay whose last turn causes it.
@@ -24,9 +25,9 @@ pub data Survey {
 pub type Verdict = passed | failed | unfinished
 
 // The old module gave one answer in the search, and another in the replay.
-pub data DidNotReplay { events: List<Event> }
+pub data DidNotReplay { orders: List<Order> }
 
-pub spec fn Finding.events(self) -> [Event] { @turns.map(turn => turn.event) }
+pub spec fn Finding.orders(self) -> [Order] { @turns.map(turn => turn.order) }
 
 pub fn Survey.verdict(self) -> Verdict {
   claim (result == :passed) == (@findings.is_empty() and @unexamined == 0)
@@ -62,7 +63,7 @@ pub fn survey(railroad: Railroad, max_states: Size? = none) -> Survey {
   claim every behavior: Behavior {
     if succeeds and answers_as(behavior) {
       every finding in result.findings {
-        causes(railroad.junction, behavior, finding.events(), finding.trouble)
+        orders_cause(railroad.junction, behavior, finding.orders(), finding.trouble)
       }
     }
   }
@@ -113,8 +114,8 @@ pub fn survey(railroad: Railroad, max_states: Size? = none) -> Survey {
     // This is what makes a finding as short as the way to its first sighting.
     invariant every finding in findings { is_as_sighted(found, finding) }
 
-    events = events_to(railroad.junction, found.search, sighting)
-    findings.push(confirm(railroad, trouble, events, sighting.step))
+    orders = orders_to(railroad.junction, found.search, sighting)
+    findings.push(confirm(railroad, trouble, orders, sighting.step))
   }
 
   prove every behavior: Behavior {
@@ -162,8 +163,8 @@ pub fn survey(railroad: Railroad, max_states: Size? = none) -> Survey {
 }
 
 spec fn is_replayed(junction: Layout, finding: Finding) -> Bool {
-  meaning.are_events(junction, finding.events())
-    and replay.ends_in(finding.turns, finding.events(), finding.trouble)
+  meaning.are_orders(junction, finding.orders())
+    and replay.ends_in(finding.turns, finding.orders(), finding.trouble)
 }
 
 spec fn is_shortest(junction: Layout, behavior: Behavior, finding: Finding) -> Bool {
@@ -283,7 +284,9 @@ fn explore(railroad: Railroad, max_states: Size?) -> Exploration {
     every Railroad.play(_, _, _) returned steps { are_untroubled(steps) }
   }
 
-  claim every Railroad.play(_, _, _) returned steps { lead_within(steps, result.search.states) }
+  claim every Railroad.play(_, _, _) returned steps {
+    lead_within(railroad.junction, steps, result.search.states)
+  }
 
   var search = Search.new(railroad.start()), sightings = Map<Trouble, Sighting>()
   var coverage = Coverage()
@@ -310,8 +313,8 @@ fn explore(railroad: Railroad, max_states: Size?) -> Exploration {
     spec played = steps
     note_troubles(edit sightings, search.examined, steps)
     coverage.note(railroad.junction, search.next(), events, steps)
-    search.record(successors(steps))
-    prove has_recorded(before.search, search, played)
+    search.record(successors(railroad.junction, steps))
+    prove has_recorded(railroad.junction, before.search, search, played)
     prove every behavior: Behavior {
       if answers_as(behavior) {
         is_thorough(railroad.junction, behavior, Exploration { search, sightings, coverage })
@@ -327,7 +330,7 @@ fn explore(railroad: Railroad, max_states: Size?) -> Exploration {
       )
     }
 
-    prove adds_only(before.search, search, played)
+    prove adds_only(railroad.junction, before.search, search, played)
     prove every behavior: Behavior {
       if answers_as(behavior) {
         is_covered(railroad.junction, behavior, Exploration { search, sightings, coverage })
@@ -366,9 +369,11 @@ spec fn are_untroubled(steps: [Step?]) -> Bool {
   }
 }
 
-spec fn lead_within(steps: [Step?], states: Set<State>) -> Bool {
+spec fn lead_within(junction: Layout, steps: [Step?], states: Set<State>) -> Bool {
   every step in steps {
-    if step is some(it) and it.dangers.is_empty() { states.has(it.after) }
+    if step is some(it) and it.dangers.is_empty() {
+      states.has(meaning.settled(junction, it.after))
+    }
   }
 }
 
@@ -399,11 +404,11 @@ fn note_troubles(edit sightings: Map<Trouble, Sighting>, from: Size, steps: [Ste
 }
 
 // A danger ends its sequence, but a disagreement doesn't.
-fn successors(take steps: List<Step?>) -> List<State?> {
+fn successors(junction: Layout, take steps: List<Step?>) -> List<State?> {
   claim result.size == (old steps).size
   claim every at, step in old steps {
     if step is some(it) and it.dangers.is_empty() {
-      result[at] == it.after
+      result[at] == meaning.settled(junction, it.after)
     } else {
       result[at] is none
     }
@@ -412,38 +417,60 @@ fn successors(take steps: List<Step?>) -> List<State?> {
   var states = List<State?>()
   for outcome in take steps {
     states.push(
-      if take outcome is some(step) and step.dangers.is_empty() { take step.after } else { none }
+      if take outcome is some(step) and step.dangers.is_empty() {
+        (take step.after).settled(junction)
+      } else {
+        none
+      }
     )
   }
 
   states
 }
 
-// Returns the events by which the search came to a trouble.
-fn events_to(junction: Layout, search: Search<State>, sighting: Sighting) -> List<Event> {
-  claim meaning.are_events(junction, result)
-    and result.size == search.links[sighting.from].depth + 1
+// Returns the events by which the search came to a trouble, with a name for each train.
+fn orders_to(junction: Layout, search: Search<State>, sighting: Sighting) -> List<Order> {
+  claim meaning.are_orders(junction, result)
+  claim result.size == search.links[sighting.from].depth + 1
 
   choices = search.path_to(sighting.from).map(link => (link.from, link.choice))
     + [(sighting.from, sighting.choice)]
-  choices.map(((id, choice)) => all_events(junction, search.states.key_at(id).scene)[choice])
+  var names = Roster(), orders = List<Order>()
+  for at, (id, choice) in choices {
+    scene = search.states.key_at(id).scene
+    order = names.order_for(junction, scene, all_events(junction, scene)[choice])
+    if choices.get(at + 1) is some((next, _)) {
+      names.note(junction, order, new_place(scene, search.states.key_at(next).scene))
+    }
+
+    orders.push(order)
+  }
+
+  orders
 }
 
-// Plays the events again from the start, so that only a sequence that replays is ever shown.
-fn confirm(railroad: Railroad, trouble: Trouble, events: [Event], expected: Step) -> Finding {
-  proved require expected.has(trouble) and meaning.are_events(railroad.junction, events)
+// A move that's safe ends where no train stood, unless it takes its train off the layout.
+fn new_place(before: Scene, after: Scene) -> Place? {
+  try after.trains.first_where(train => train is not none and not before.trains.has(train))
+}
+
+// Plays the orders again from the start, so that only a sequence that replays is ever shown.
+fn confirm(railroad: Railroad, trouble: Trouble, orders: [Order], expected: Step) -> Finding {
+  proved require expected.has(trouble) and meaning.are_orders(railroad.junction, orders)
   claim if succeeds {
     result.trouble == trouble
-      and result.events() == events
+      and result.orders() == orders
       and is_replayed(railroad.junction, result)
   }
 
   claim every behavior: Behavior {
-    if succeeds and answers_as(behavior) { causes(railroad.junction, behavior, events, trouble) }
+    if succeeds and answers_as(behavior) {
+      orders_cause(railroad.junction, behavior, orders, trouble)
+    }
   }
 
-  turns = replay.play(railroad, events)
-  all_granted = turns.size == events.size and turns.all(turn => turn.step is not none)
-  if not all_granted or turns[turns.size - 1].step != expected { fail DidNotReplay { events } }
+  turns = replay.play(railroad, orders)
+  all_granted = turns.size == orders.size and turns.all(turn => turn.step is not none)
+  if not all_granted or turns[turns.size - 1].step != expected { fail DidNotReplay { orders } }
   Finding { trouble, turns }
 }

@@ -66,7 +66,7 @@ test "a route isn't tested by a train that's in its last section before any pass
 
 test "a sequence that doesn't replay is never shown" {
   OldModule.advance.answer_next(layout.Place { section: 2, heading: :east })
-  expect survey(railroad_of(shuttle)) fails DidNotReplay { events: [:move(0)] }
+  expect survey(railroad_of(shuttle)) fails DidNotReplay { orders: [:move(:own(0))] }
 }
 
 // Each of the wrong sequences still ends its replay in the very step that the search saw.
@@ -79,9 +79,9 @@ test "a sequence is never shown if its replay refuses or doesn't reach one of it
     """)
   crash = held.play(held.start(), [:move(0)])[0] else panic("no signal holds train 1")
   trouble = crash.troubles()[0]
-  expect confirm(held, trouble, [:move(0)], crash).turns.size == 1
-  expect confirm(held, trouble, [:move(1), :move(0)], crash) fails DidNotReplay { .. }
-  expect confirm(held, trouble, [:move(0), :move(0)], crash) fails DidNotReplay { .. }
+  expect confirm(held, trouble, [:move(:own(0))], crash).turns.size == 1
+  expect confirm(held, trouble, [:move(:own(1)), :move(:own(0))], crash) fails DidNotReplay { .. }
+  expect confirm(held, trouble, [:move(:own(0)), :move(:own(0))], crash) fails DidNotReplay { .. }
 }
 
 // Returns the length of the shortest sequence that's shown for each problem that passes a test.
@@ -243,11 +243,13 @@ test "junctions that pass have the untested routes that the model finds, for eve
   for milestone in coverage.Milestone.all { expect missed.count(it => it == milestone) >= 5 }
 }
 
-test "a fork with exits and random faults has the troubles that the model finds" (
+test "a fork with open ends and random faults has the troubles that the model finds" (
   faults: List<Fault>,
 ) {
   set_time_limit(120s)
-  var junction = notation.parse(fork + "\nexit at A facing west\nexit at C facing east")
+  var junction = notation.parse(
+    fork + "\nentry Up at A facing east\nexit at A facing west\nexit at C facing east"
+  )
   for fault in faults { plant(edit junction, fault) }
   expect_same_as_model(junction)
 }

@@ -4,7 +4,7 @@
 pub type SectionId = Size
 pub type RouteId = Size
 pub type EntryId = Size
-pub type TrainId = Size
+pub type TrainId = Size  // In a Scene, arrivals are numbered on from the layout's own trains.
 
 pub type Heading = east | west
 pub type Position = normal | reverse

@@ -81,7 +81,7 @@ fn check_layout(options: Check) -> Report {
     1m,
     () => checker.survey(railroad, options.max_states),
   ) catch e {
-    events = e.events.map(event => replay.spell(junction, event)).join(", ")
+    events = e.orders.map(order => replay.spell(junction, order)).join(", ")
     fail Failure {
       message: "the old module answered differently in a replay of: {events}",
       exit: :no_report,
@@ -102,10 +102,10 @@ fn replay_events(options: Replay) -> Report {
   sequences = read_input(options.events, text => replay.parse(junction, text))
   railroad = Railroad(junction)
   var report = Report { lines: [], exit: :no_trouble }
-  for at, events in sequences {
-    turns = replay.play(railroad, events)
+  for at, orders in sequences {
+    turns = replay.play(railroad, orders)
     if at > 0 { report.lines.push("") }
-    report.lines.append(wording.replay_report(junction, turns, unplayed: events.size - turns.size))
+    report.lines.append(wording.replay_report(junction, turns, unplayed: orders.size - turns.size))
     if turns.any(turn => not turn.troubles().is_empty()) { report.exit = :trouble }
   }
 

@@ -605,3 +605,19 @@ test "a train that leaves by a one-way line is a danger, unless a signal holds i
       """,
   }
 }
+
+test "any number of trains may arrive, and each has the next number" {
+  expect interlock("check layout", "track A B\nentry Up at A facing east\nexit at B facing east")
+    == Run {
+      code: 1,
+      output: """
+        DANGER under both sets of rules: trains Up-1 and Up-2 collide in B
+          1. enter Up   # Up-1 arrives in A
+          2. move Up-1  # from A to B
+          3. enter Up   # Up-2 arrives in A
+          4. move Up-2  # from A to B
+
+        FAILED: 1 danger and 0 disagreements. Every reachable state was examined (4 states).
+        """,
+    }
+}

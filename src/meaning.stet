@@ -3,11 +3,12 @@
 // It's written from README.md, and mustn't be merged with the code in railroad.stet that it checks.
 // The new rules are as locking.stet specifies them, and it takes the old module as it finds it.
 import ./coverage { Milestone }
-import ./layout { Layout, Place, Position, RouteId, SectionId, Setting, TrainId }
+import ./layout { EntryId, Layout, Place, Position, RouteId, SectionId, Setting, TrainId }
 import ./locking { Locks, Panel }
 import ./old_module { Relays, Yard }
 import ./railroad { Event, State, Step, Trouble }
 import ./request { Request }
+import ./roster { Order }
 import ./safety { Scene }
 
 // One way that the old module could behave, as a table of its answers. It may be right or wrong.
@@ -39,11 +40,12 @@ pub spec fn start(junction: Layout, behavior: Behavior) -> State {
 }
 
 // What the rules are asked.
-pub spec fn asked(behavior: Behavior, scene: Scene, event: Event) -> Request? {
+pub spec fn asked(junction: Layout, behavior: Behavior, scene: Scene, event: Event) -> Request? {
   match event {
     :set(route) => :set(route)
     :cancel(route) => :cancel(route)
     :throw(switch) => :throw(switch)
+    :enter(entry) => :enter((try junction.entries.get(entry)).place.section)
     :move(train) => {
       from = try scene.place_of(train)
       to = behavior.moves.get((from, scene.positions)) else return :leave(from)
@@ -96,6 +98,10 @@ pub spec fn changed(junction: Layout, behavior: Behavior, scene: Scene, event: E
 
       Scene { ..scene, positions: scene.positions.with_item_at(switch, other) }
     }
+    :enter(entry) => {
+      if scene.trains.size >= Size.max_items() { return none }  // No list is longer than this.
+      Scene { ..scene, trains: scene.trains + [some((try junction.entries.get(entry)).place)] }
+    }
     :move(train) => {
       to = behavior.moves.get((try scene.place_of(train), scene.positions))
       Scene { ..scene, trains: scene.trains.with_item_at(train, to) }
@@ -125,7 +131,7 @@ pub spec fn state_after(
   state: State,
   event: Event,
 ) -> State? {
-  request = try asked(behavior, state.scene, event)
+  request = try asked(junction, behavior, state.scene, event)
   relays = old_answer(junction, behavior, state, request)
   locks = new_answer(junction, state, request)
   if relays is none and locks is none { return none }
@@ -154,7 +160,7 @@ pub spec fn has_trouble(
       :disagreement(request) => state.relays is not none
         and state.locks is not none
         and old_grants != new_grants
-        and request == asked(behavior, state.scene, event)
+        and request == asked(junction, behavior, state.scene, event)
     }
 }
 
@@ -179,6 +185,7 @@ pub spec fn is_outcome(
 pub spec fn is_event(junction: Layout, event: Event) -> Bool {
   match event {
     :set(route) | :cancel(route) => route < junction.routes.size
+    :enter(entry) => entry < junction.entries.size
     :move(_) => true
     :throw(id) => junction.sections.get(id) is some(section)
       and (section.west is :fork(_, _) or section.east is :fork(_, _))
@@ -198,11 +205,23 @@ pub spec fn has_every_event(junction: Layout, scene: Scene, events: [Event]) -> 
   }
 }
 
+// An arrival is only its section and facing, so those that are there are listed by section.
+pub spec fn settled(junction: Layout, state: State) -> State {
+  trains = state.scene.trains
+  own = junction.trains.size
+  if trains.size <= own { return state }
+  arrivals = trains[own..].filter_map(train => train).sorted_by(place => place.section)
+  State {
+    ..state,
+    scene: Scene { ..state.scene, trains: trains[..own] + arrivals.map(place => some(place)) },
+  }
+}
+
 // Nothing follows an event that's refused or has a danger.
 pub spec fn next_state(junction: Layout, behavior: Behavior, state: State, event: Event) -> State? {
   after = try state_after(junction, behavior, state, event)
   if safety.is_harmless(junction, state.scene, after.scene, moved_train(event)) {
-    after
+    settled(junction, after)
   } else {
     none
   }
@@ -224,6 +243,74 @@ pub spec fn causes(
   last = events.last() else return false
   state = reached(junction, behavior, events[..events.size - 1]) else return false
   are_events(junction, events) and has_trouble(junction, behavior, state, last, trouble)
+}
+
+// The events that some orders stand for, and where they leave each arrival, by entry and number.
+pub spec data Reading { events: List<Event>, places: SpecMap<(EntryId, Int), Place> }
+
+pub spec fn event_for(earlier: Reading, scene: Scene, order: Order) -> Event? {
+  match order {
+    :set(route) => :set(route)
+    :cancel(route) => :cancel(route)
+    :throw(switch) => :throw(switch)
+    :enter(entry) => :enter(entry)
+    :move(:own(train)) => if scene.place_of(train) is not none { :move(train) } else { none }
+    :move(:arrival(it)) => {
+      place = try earlier.places.get((it.entry, it.number))
+      :move(try Size.of(try scene.trains.find_where(train => train == place)))
+    }
+    :move(:far_off(_)) => none
+  }
+}
+
+// The train that's numbered N is the Nth to come by its entry, and keeps its name as it moves.
+// This is none if an order names a train that isn't there, or follows a refusal or a danger.
+pub spec fn reading(junction: Layout, behavior: Behavior, orders: [Order]) -> Reading? {
+  claim if result is some(it) { it.events.size == orders.size }
+
+  last = orders.last() else return Reading { events: [], places: SpecMap() }
+  earlier = try reading(junction, behavior, orders[..orders.size - 1])
+  scene = (try reached(junction, behavior, earlier.events)).scene
+  events = earlier.events + [try event_for(earlier, scene, last)]
+  places = match last {
+    :enter(entry) => earlier.places.with_entry(
+      (entry, orders.count_of(last)),
+      (try junction.entries.get(entry)).place,
+    )
+    :move(:arrival(it)) => {
+      name = (it.entry, it.number)
+      to = behavior.moves.get((try earlier.places.get(name), scene.positions))
+      if to is some(place) {
+        earlier.places.with_entry(name, place)
+      } else {
+        earlier.places.without(name)
+      }
+    }
+    else => earlier.places
+  }
+
+  Reading { events, places }
+}
+
+pub spec fn are_orders(junction: Layout, orders: [Order]) -> Bool {
+  every order in orders {
+    match order {
+      :set(route) | :cancel(route) => is_event(junction, :set(route))
+      :throw(switch) => is_event(junction, :throw(switch))
+      :enter(entry) => is_event(junction, :enter(entry))
+      :move(_) => true
+    }
+  }
+}
+
+// True if these orders stand for events that cause this trouble.
+pub spec fn orders_cause(
+  junction: Layout,
+  behavior: Behavior,
+  orders: [Order],
+  trouble: Trouble,
+) -> Bool {
+  reading(junction, behavior, orders) is some(it) and causes(junction, behavior, it.events, trouble)
 }
 
 // True if a change from `before` to `after` by this event brings the route to this milestone.

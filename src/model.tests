@@ -8,7 +8,14 @@ import ./layout { Heading, Layout, Place }
 import ./railroad { Problem, Rules }
 import ./request { Request }
 
-data World { trains: List<Place?>, reversed: List<Bool>, set: List<Bool>, entered: List<Bool> }
+// `arrivals` says for each section which way the arrival in it faces, if it has one.
+data World {
+  trains: List<Place?>,
+  arrivals: List<Heading?>,
+  reversed: List<Bool>,
+  set: List<Bool>,
+  entered: List<Bool>,
+}
 
 // How many states some rules can reach, the fewest events that lead to each problem, and the routes
 // that no sequence tests.
@@ -22,6 +29,7 @@ pub fn explore(junction: Layout, rules: Rules) -> Reach {
   no_routes = List.filled(junction.routes.size, false)
   start = World {
     trains: junction.trains.map(train => some(train.start)),
+    arrivals: List<Heading?>.filled(junction.sections.size, none),
     reversed: List.filled(junction.sections.size, false),
     set: no_routes,
     entered: no_routes,
@@ -35,7 +43,7 @@ pub fn explore(junction: Layout, rules: Rules) -> Reach {
   while not level.is_empty() {
     length += 1
     for world in replace(edit level, []) {
-      for request in requests(junction, world) {
+      for (request, entry) in requests(junction, world) {
         by_old = grants(junction, world, request, is_new: false)
         by_new = grants(junction, world, request, is_new: true)
         if rules == :both and by_old != by_new {
@@ -43,7 +51,7 @@ pub fn explore(junction: Layout, rules: Rules) -> Reach {
         }
 
         if (rules != :new_only and not by_old) or (rules != :old_only and not by_new) { continue }
-        (next, dangers) = happen(junction, world, request)
+        (next, dangers) = happen(junction, world, request, entry)
         changes.push(Change { world, request, next })
         for danger in dangers { _ = problems.get_or_insert(danger, length) }
         if dangers.is_empty() and seen.add(next) { level.push(next) }
@@ -70,9 +78,17 @@ fn untested(junction: Layout, changes: [Change]) -> List<Untested> {
   found
 }
 
-fn standing(world: World) -> List<Place> { world.trains.filter_map(train => train) }
+fn standing(world: World) -> List<Place> {
+  var places = world.trains.filter_map(train => train)
+  for section, arrival in world.arrivals {
+    if arrival is some(heading) { places.push(Place { section, heading }) }
+  }
 
-fn requests(junction: Layout, world: World) -> List<Request> {
+  places
+}
+
+// An arrival comes with its entry's place, since two entries may share a section.
+fn requests(junction: Layout, world: World) -> List<(Request, Place?)> {
   var all = standing(world).map(from => match beyond(junction, world, from.section, from.heading) {
     some(to) => Request.proceed(from, to)
     none => Request.leave(from)
@@ -83,7 +99,10 @@ fn requests(junction: Layout, world: World) -> List<Request> {
     if section.east is :fork(_, _) or section.west is :fork(_, _) { all.push(:throw(id)) }
   }
 
-  all
+  var paired = List<(Request, Place?)>()
+  for request in all { paired.push((request, none)) }
+  for it in junction.entries { paired.push((:enter(it.place.section), it.place)) }
+  paired
 }
 
 // Returns the section itself at a buffer, and none at an open end.
@@ -151,7 +170,12 @@ fn new_rules_set(
     )
 }
 
-fn happen(junction: Layout, world: World, request: Request) -> (World, List<Problem>) {
+fn happen(
+  junction: Layout,
+  world: World,
+  request: Request,
+  entry: Place?,
+) -> (World, List<Problem>) {
   var next = world, dangers = List<Problem>()
   match request {
     :cancel(id) => next.set[id] = false
@@ -160,16 +184,17 @@ fn happen(junction: Layout, world: World, request: Request) -> (World, List<Prob
       next.set[id] = true
       for it in junction.routes[id].settings { next.reversed[it.switch] = it.position == :reverse }
     }
-    :enter(_) => {}
+    :enter(section) => {
+      next.arrivals[section] = entry?.heading
+      dangers.append(collisions(junction, standing(world), section))
+    }
     :leave(from) => {
       if junction.entries.any(it => it.place.section == from.section and it.place != from)
           and not is_exit(junction.sections[from.section], from.heading) {
         dangers.push(:danger(:against_traffic(from)))
       }
 
-      for edit train in next.trains {
-        if train == from { train = none }
-      }
+      shift(edit next, from, none)
     }
     :proceed(from, section) => {
       back: Heading = if from.heading == :east { :west } else { :east }
@@ -178,16 +203,8 @@ fn happen(junction: Layout, world: World, request: Request) -> (World, List<Prob
         dangers.push(:danger(:off_track(from, to)))
       }
 
-      for edit train in next.trains {
-        if train == from {
-          train = to
-        } else if train is some(other) and touch(junction, other.section, section) {
-          dangers.push(
-            :danger(:collision(min(other.section, section), max(other.section, section)))
-          )
-        }
-      }
-
+      shift(edit next, from, to)
+      dangers.append(collisions(junction, standing(world).filter(it => it != from), section))
       for id, route in junction.routes {
         if next.set[id] and route.signal == from { next.entered[id] = true }
         if next.entered[id] and route.sections.last() == section {
@@ -205,4 +222,20 @@ fn happen(junction: Layout, world: World, request: Request) -> (World, List<Prob
   }
 
   (next, dangers)
+}
+
+fn shift(edit world: World, from: Place, to: Place?) {
+  if world.trains.find(from) is some(own) {
+    world.trains[own] = to
+    return
+  }
+
+  world.arrivals[from.section] = none
+  if to is some(place) { world.arrivals[place.section] = place.heading }
+}
+
+fn collisions(junction: Layout, others: [Place], section: Size) -> List<Problem> {
+  others
+    .filter(it => touch(junction, it.section, section))
+    .map(it => Problem.danger(:collision(min(it.section, section), max(it.section, section))))
 }

@@ -111,7 +111,10 @@ fn Draft.finish(take self) -> Layout {
   }
 
   // An empty file mustn't pass as a safe junction.
-  if @layout.trains.is_empty() { fail Mistake { line: none, message: "there's no train" } }
+  if @layout.trains.is_empty() and @layout.entries.is_empty() {
+    fail Mistake { line: none, message: "there's no train" }
+  }
+
   @layout
 }
 

@@ -1,13 +1,13 @@
 // Plays one event on a junction under both sets of rules. The old module says where a train goes,
 // each set of rules gives its verdict, and whatever is granted is looked over for dangers.
-import ./layout { Layout, Place, Position, RouteId, SectionId, TrainId }
+import ./layout { EntryId, Layout, Place, Position, RouteId, SectionId, TrainId }
 import ./locking { Locks, Panel }
 import ./meaning { answers_as, Behavior }
 import ./old_module { Relays, Yard }
 import ./request { Request }
 import ./safety { Danger, Scene }
 
-pub type Event = set(RouteId) | cancel(RouteId) | throw(SectionId) | move(TrainId)
+pub type Event = set(RouteId) | cancel(RouteId) | throw(SectionId) | enter(EntryId) | move(TrainId)
 
 // Both sets of rules are in charge until they disagree. Then the set that granted the request
 // carries on alone. A refusal changes nothing, so the other set carries on from the state before.
@@ -32,6 +32,18 @@ pub fn Event.mover(self) -> TrainId? {
 
 pub fn State.rules(self) -> Rules {
   if @locks is none { :old_only } else if @relays is none { :new_only } else { :both }
+}
+
+// The state to go on from after a step. It forgets the arrivals that have left, and the order in
+// which the others came, so that any amount of traffic leads to only so many states.
+pub fn State.settled(take self, junction: Layout) -> State {
+  claim result == meaning.settled(junction, old self)
+
+  own = junction.trains.size
+  if @scene.trains.size <= own { return self }
+  arrivals = @scene.trains[own..].filter_map(train => train).sorted_by(place => place.section)
+  @scene.trains = @scene.trains[..own] + arrivals.map(place => some(place))
+  self
 }
 
 // The new rules haven't locked two routes that need the same track.
@@ -93,6 +105,7 @@ pub fn all_events(junction: Layout, scene: Scene) -> List<Event> {
     if place is not none { events.push(:move(train)) }
   }
 
+  for entry in 0..junction.entries.size { events.push(:enter(entry)) }
   for id, section in junction.sections {
     if section.is_switch() { events.push(:throw(id)) }
   }
@@ -142,7 +155,7 @@ pub fn Railroad.play(self, state: State, events: [Event]) -> List<Step?> {
     .filter_map(train => train?.section)
     .filter(id => @junction.sections[id].is_detected)
   destinations = scene.trains.map(train => @yard.advance(try train, scene.positions))
-  requests = events.map(event => request_for(event, scene, destinations))
+  requests = events.map(event => request_for(@junction, event, scene, destinations))
   var old_answers = if state.relays is some(relays) {
     @yard.decide(relays, occupied, requests)
   } else {
@@ -204,11 +217,12 @@ spec fn are_destinations(behavior: Behavior, scene: Scene, destinations: [Place?
   }
 }
 
-fn request_for(event: Event, scene: Scene, destinations: [Place?]) -> Request {
+fn request_for(junction: Layout, event: Event, scene: Scene, destinations: [Place?]) -> Request {
   match event {
     :set(route) => :set(route)
     :cancel(route) => :cancel(route)
     :throw(switch) => :throw(switch)
+    :enter(entry) => :enter(junction.entries[entry].place.section)
     :move(train) => {
       from = scene.trains[train] else panic("only a train that's there can move")
       if destinations[train] is some(to) { :proceed(from, to.section) } else { :leave(from) }
@@ -270,6 +284,7 @@ fn scene_after(junction: Layout, take scene: Scene, event: Event, destinations: 
     }
     :cancel(_) => {}
     :throw(switch) => scene.positions[switch] = scene.positions[switch].opposite()
+    :enter(entry) => scene.trains.push(junction.entries[entry].place)
     :move(train) => scene.trains[train] = destinations[train]
   }
 

@@ -1,107 +1,110 @@
 // Reads sequences of events, and plays each from the start.
 import ./layout { Layout }
 import ./lines { Line }
-import ./meaning { answers_as, are_events, Behavior, causes }
+import ./meaning { answers_as, are_orders, Behavior, orders_cause }
+import ./naming
 import ./railroad { Event, Railroad, Step, Trouble }
+import ./roster { Order, Roster }
 import ./safety { Scene }
 
-// One event as it was played. It has no step if it was refused.
-pub data Turn { event: Event, before: Scene, step: Step? }
+// One order as it was played.
+pub data Turn {
+  order: Order,
+  event: Event?,  // It has none if its train isn't there.
+  before: Scene,
+  step: Step?,     // It has none if it was refused.
+  roster: Roster,  // This is as the turn left it.
+}
 
 pub fn Turn.troubles(self) -> List<Trouble> { @step?.troubles() else [] }
 
-// True if there's a turn for each of the events, none was refused, and the last has this trouble.
-pub spec fn ends_in(turns: [Turn], events: [Event], trouble: Trouble) -> Bool {
-  turns.size == events.size
-    and (every at, turn in turns { turn.event == events[at] and turn.step is not none })
+// True if there's a turn for each of the orders, none was refused, and the last has this trouble.
+pub spec fn ends_in(turns: [Turn], orders: [Order], trouble: Trouble) -> Bool {
+  turns.size == orders.size
+    and (every at, turn in turns { turn.order == orders[at] and turn.step is not none })
     and turns.last() is some(last)
     and last.step is some(step)
     and step.has(trouble)
 }
 
 // Stops after a danger, since nobody can say where the trains are after that.
-pub fn play(railroad: Railroad, events: [Event]) -> List<Turn> {
-  claim result.size <= events.size and every at, turn in result { turn.event == events[at] }
+pub fn play(railroad: Railroad, orders: [Order]) -> List<Turn> {
+  claim result.size <= orders.size and every at, turn in result { turn.order == orders[at] }
 
-  // A replay ends in a trouble exactly when its events cause that trouble.
+  // A replay ends in a trouble exactly when its orders cause that trouble.
   claim every behavior: Behavior {
-    if answers_as(behavior) and are_events(railroad.junction, events) {
+    if answers_as(behavior) and are_orders(railroad.junction, orders) {
       every trouble: Trouble {
-        ends_in(result, events, trouble) == causes(railroad.junction, behavior, events, trouble)
+        ends_in(result, orders, trouble)
+          == orders_cause(railroad.junction, behavior, orders, trouble)
       }
     }
   }
 
-  var state = railroad.start(), turns = List<Turn>()
-  for at, event in events {
+  var state = railroad.start(), names = Roster(), turns = List<Turn>()
+  for at, order in orders {
     invariant state.keeps_routes_apart(railroad.junction)
-    invariant turns.size == at and every done, turn in turns { turn.event == events[done] }
-    invariant every behavior: Behavior {
-      if answers_as(behavior) {
-        meaning.reached(railroad.junction, behavior, events[..at])
-          == if turns.all(turn => turn.step is not none) { some(state) } else { none }
-      }
+    invariant turns.size == at and every done, turn in turns { turn.order == orders[done] }
+
+    event = names.event_for(state.scene, order)
+    outcome = if event is some(it) { railroad.play(state, [it])[0] } else { none }
+    if outcome is some(step) {
+      to = if event is some(:move(train)) { step.after.scene.trains[train] } else { none }
+      names.note(railroad.junction, order, to)
     }
 
-    invariant every behavior: Behavior {
-      if answers_as(behavior) and are_events(railroad.junction, events) {
-        every trouble: Trouble {
-          ends_in(turns, events[..at], trouble)
-            == causes(railroad.junction, behavior, events[..at], trouble)
-        }
-      }
-    }
-
-    has_left = event is :move(train) and state.scene.place_of(train) is none
-    outcome = if has_left { none } else { railroad.play(state, [event])[0] }
-    turns.push(Turn { event, before: state.scene, step: outcome })
+    turns.push(Turn { order, event, before: state.scene, step: outcome, roster: names })
     step = outcome else continue
-    if not step.dangers.is_empty() {
-      prove every behavior: Behavior {
-        if answers_as(behavior) {
-          every later in at + 1..events.size + 1 {
-            meaning.reached(railroad.junction, behavior, events[..later]) is none
-          }
-        }
-      }
-
-      break
-    }
-
-    state = step.after
+    if not step.dangers.is_empty() { break }
+    state = step.after.settled(railroad.junction)
   }
 
   turns
 }
 
-// Writes an event as `parse` reads it.
-pub fn spell(junction: Layout, event: Event) -> Text {
-  match event {
+// Writes an order as `parse` reads it.
+pub fn spell(junction: Layout, order: Order) -> Text {
+  match order {
     :set(route) => "set {junction.routes[route].name}"
     :cancel(route) => "cancel {junction.routes[route].name}"
     :throw(switch) => "throw {junction.sections[switch].name}"
-    :move(train) => "move {junction.trains[train].name}"
+    :enter(entry) => "enter {junction.entries[entry].name}"
+    :move(name) => "move {name.spell(junction)}"
   }
 }
 
-// Reads an event from each line. It may follow a number such as "3.", as it does in a report, and
-// then each "1." begins another sequence. There's always a sequence, though it may be empty.
-pub fn parse(junction: Layout, text: Str) -> List<List<Event>> {
+// Returns every order but the moves of arrivals, of which there's no end.
+fn fixed_orders(junction: Layout) -> List<Order> {
   start = Scene { trains: junction.trains.map(train => some(train.start)), positions: [] }
-  known = Map.of(railroad.all_events(junction, start), event => (spell(junction, event), event))
-  var sequences = List<List<Event>>(), events = List<Event>()
+  railroad.all_events(junction, start).map(event => Roster().order_for(junction, start, event))
+}
+
+// Reads an order from each line. It may follow a number such as "3.", as it does in a report, and
+// then each "1." begins another sequence. There's always a sequence, though it may be empty.
+pub fn parse(junction: Layout, text: Str) -> List<List<Order>> {
+  known = Map.of(fixed_orders(junction), order => (spell(junction, order), order))
+  var sequences = List<List<Order>>(), orders = List<Order>()
   for line in lines.split(text) {
     number = event_number(line)
-    if number == 1 and not events.is_empty() { sequences.push(replace(edit events, [])) }
+    if number == 1 and not orders.is_empty() { sequences.push(replace(edit orders, [])) }
     words = line.words[Int(number is not none)..].join(" ")
-    event = known.get(words) else fail line.mistake(
-      "expected set ROUTE, cancel ROUTE, throw SWITCH or move TRAIN from this layout, not {words}"
+    order = known.get(words) else arrival_move(junction, words)
+    orders.push(
+      order else fail line.mistake("expected {forms(junction)} from this layout, not {words}")
     )
-    events.push(event)
   }
 
-  sequences.push(events)
+  sequences.push(orders)
   sequences
+}
+
+fn arrival_move(junction: Layout, words: Str) -> Order? {
+  :move(try naming.read_arrival(junction, try words.strip_prefix("move ")))
+}
+
+fn forms(junction: Layout) -> Text {
+  enter = if junction.entries.is_empty() { "" } else { ", enter ENTRY" }
+  "set ROUTE, cancel ROUTE, throw SWITCH{enter} or move TRAIN"
 }
 
 fn event_number(line: Line) -> u64? {

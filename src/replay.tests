@@ -4,16 +4,16 @@ import ./samples
 
 test "every event reads back as it's written" {
   junction = samples.load("passing-loop")
-  events = railroad.all_events(junction, Railroad(junction).start().scene)
+  events = fixed_orders(junction)
   expect events.size == 8 + 2 + 2 + 8
   expect parse(junction, events.map(event => spell(junction, event)).join("\n")) == [events]
-  expect parse(junction, "\n  12. move   Blue  # East to P2\n") == [[:move(1)]]
+  expect parse(junction, "\n  12. move   Blue  # East to P2\n") == [[:move(:own(1))]]
 }
 
 test "only an event that's numbered 1 begins another sequence" {
   junction = samples.load("passing-loop")
   expect parse(junction, "1. move Red\n\nmove Red\n11. move Red\n1. move Blue\n1. move Red")
-    == [[:move(0), :move(0), :move(0)], [:move(1)], [:move(0)]]
+    == [[:move(:own(0)), :move(:own(0)), :move(:own(0))], [:move(:own(1))], [:move(:own(0))]]
   expect parse(junction, "# nothing") == [[]]
 }
 
@@ -30,7 +30,7 @@ test "a replay goes on after a refusal, and stops at a danger" {
     train 1 at A facing east
     train 2 at C facing west
     """)
-  turns = play(Railroad(junction), [:move(1), :move(0), :move(0), :move(0)])
+  turns = play(Railroad(junction), [:move(:own(1)), :move(:own(0)), :move(:own(0)), :move(:own(0))])
   expect turns.map(turn => turn.step is not none) == [false, true, true]
   expect turns.map(turn => turn.troubles().size) == [0, 0, 1]
 }

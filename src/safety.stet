@@ -3,7 +3,7 @@
 import ./layout { Layout, Place, Position, SectionId, TrainId }
 
 // Where each train is, and how each section's switch lies. A section with none counts as normal.
-// A train that has left is none.
+// The layout's own trains come first, and then arrivals. A train that has left is none.
 pub data Scene { trains: List<Place?>, positions: List<Position> }
 
 pub type Danger =

@@ -3,10 +3,11 @@ import unicode
 import ./checker { Survey }
 import ./coverage { Untested }
 import ./layout { Layout, Place, SectionId }
+import ./naming { Arrival, Name }
 import ./railroad { Rules, Trouble }
 import ./replay { Turn }
 import ./request { Request }
-import ./safety { Danger, Scene }
+import ./safety { Danger }
 
 pub fn check_report(junction: Layout, survey: Survey) -> List<Text> {
   var report = List<Text>()
@@ -78,7 +79,7 @@ pub fn replay_report(junction: Layout, turns: [Turn], unplayed: Int) -> List<Tex
 // Returns a line for each turn. Its remarks are a comment, so the lines can be replayed as they
 // are. Each begins with a space, however long its number is, so that grep can pick them out.
 fn turn_lines(junction: Layout, turns: [Turn]) -> List<Text> {
-  events = turns.map(turn => replay.spell(junction, turn.event))
+  events = turns.map(turn => replay.spell(junction, turn.order))
   width = events.map(event => unicode.display_width(event)).max() else 0
   digits = max("{turns.size}".size, 2)
   List.filled_by(turns.size, at => {
@@ -89,13 +90,19 @@ fn turn_lines(junction: Layout, turns: [Turn]) -> List<Text> {
 }
 
 fn remarks(junction: Layout, turn: Turn) -> Text {
-  step = turn.step else return "refused"
+  (some(event), some(step)) = (turn.event, turn.step) else return "refused"
   var parts = List<Text>()
-  match turn.event {
+  match event {
     :set(route) =>
       parts.push("signal {signal_name(junction, junction.routes[route].signal)} clears")
     :cancel(_) => parts.push("the route is released")
     :throw(_) => {}
+    :enter(entry) => {
+      name = Name.arrival(Arrival { entry, number: turn.roster.count_at(entry) }).spell(junction)
+      parts.push(
+        "{name} arrives in {section_name(junction, junction.entries[entry].place.section)}"
+      )
+    }
     :move(train) => {
       from = turn.before.trains[train] else panic("only a train that's there can move")
       parts.push(journey(junction, from, step.after.scene.trains[train]))
@@ -122,11 +129,8 @@ fn journey(junction: Layout, from: Place, destination: Place?) -> Text {
 // Says in one line what went wrong in a turn that has this trouble.
 fn headline(junction: Layout, turn: Turn, trouble: Trouble) -> Text {
   match trouble.problem {
-    :danger(danger) => {
-      step = turn.step else panic("a refused event has no trouble")
-      what = danger_text(junction, turn.before, step.after.scene, danger)
-      "DANGER under {rules_name(trouble.rules)}: {what}"
-    }
+    :danger(danger) =>
+      "DANGER under {rules_name(trouble.rules)}: {danger_text(junction, turn, danger)}"
     :disagreement(request) => {
       (granting, refusing) = if trouble.rules == :old_only {
         ("old", "new")
@@ -140,7 +144,7 @@ fn headline(junction: Layout, turn: Turn, trouble: Trouble) -> Text {
   }
 }
 
-fn danger_text(junction: Layout, before: Scene, after: Scene, danger: Danger) -> Text {
+fn danger_text(junction: Layout, turn: Turn, danger: Danger) -> Text {
   match danger {
     :collision(a, b) => {
       place = if a == b {
@@ -149,28 +153,28 @@ fn danger_text(junction: Layout, before: Scene, after: Scene, danger: Danger) ->
         "where {section_name(junction, a)} crosses {section_name(junction, b)}"
       }
 
-      "{trains_in(junction, after, [a, b])} collide {place}"
+      "{trains_in(junction, turn, [a, b])} collide {place}"
     }
     :switch_under_train(id) =>
-      "switch {section_name(junction, id)} moves under {trains_in(junction, before, [id])}"
-    :off_track(from, to) => off_track_text(junction, before, from, to)
+      "switch {section_name(junction, id)} moves under {trains_in(junction, turn, [id])}"
+    :off_track(from, to) => off_track_text(junction, turn, from, to)
     :against_traffic(from) => {
-      train = trains_in(junction, before, [from.section])
+      train = moving_train(junction, turn)
       "{train} leaves from {section_name(junction, from.section)} against the traffic"
     }
   }
 }
 
-fn off_track_text(junction: Layout, before: Scene, from: Place, destination: Place?) -> Text {
-  train = trains_in(junction, before, [from.section])
+fn off_track_text(junction: Layout, turn: Turn, from: Place, destination: Place?) -> Text {
+  train = moving_train(junction, turn)
   start = section_name(junction, from.section)
   to = destination
     else return "the old module takes {train} off the layout from {start} facing {from.heading.name}, "
       + "which doesn't follow the track"
 
   end = section_name(junction, to.section)
-  if junction.ahead(from, before.positions) == to.section and from.heading == to.heading {
-    position = before.positions[to.section].name
+  if junction.ahead(from, turn.before.positions) == to.section and from.heading == to.heading {
+    position = turn.before.positions[to.section].name
     return "{train} runs from {start} through switch {end}, which lies {position} against it"
   }
 
@@ -196,10 +200,23 @@ table rules_name(rules: Rules) -> Str {
   :new_only => "the new rules only"
 }
 
-fn trains_in(junction: Layout, scene: Scene, sections: [SectionId]) -> Text {
+fn moving_train(junction: Layout, turn: Turn) -> Text {
+  :move(name) = turn.order else panic("only a move can take a train the wrong way")
+  "train {name.spell(junction)}"
+}
+
+// Names the trains that are in these sections after a turn, the layout's own first.
+fn trains_in(junction: Layout, turn: Turn, sections: [SectionId]) -> Text {
+  step = turn.step else panic("a refused event has no trouble")
   var names = List<Text>()
-  for train, place in scene.trains {
-    if place is some(it) and sections.has(it.section) { names.push(junction.trains[train].name) }
+  for id, train in junction.trains {
+    if step.after.scene.trains[id] is some(place) and sections.has(place.section) {
+      names.push(train.name)
+    }
+  }
+
+  for arrival, place in turn.roster.places {
+    if sections.has(place.section) { names.push(Name.arrival(arrival).spell(junction)) }
   }
 
   "{if names.size == 1 { "train" } else { "trains" }} {names.join(" and ")}"

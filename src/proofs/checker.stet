@@ -106,7 +106,12 @@ spec fn is_noted(sightings: Map<Trouble, Sighting>, step: Step) -> Bool {
 }
 
 // The search has recorded one more state's steps, and forgotten nothing.
-spec fn has_recorded(before: Search<State>, after: Search<State>, steps: [Step?]) -> Bool {
+spec fn has_recorded(
+  junction: Layout,
+  before: Search<State>,
+  after: Search<State>,
+  steps: [Step?],
+) -> Bool {
   after.examined == before.examined + 1
     and after.links.size >= before.links.size
     and (every id in 0..before.links.size {
@@ -114,7 +119,10 @@ spec fn has_recorded(before: Search<State>, after: Search<State>, steps: [Step?]
     })
     and every outcome in steps {
       if outcome is some(step) and step.dangers.is_empty() {
-        after.is_within(step.after, after.links[before.examined].depth + 1)
+        after.is_within(
+          meaning.settled(junction, step.after),
+          after.links[before.examined].depth + 1,
+        )
       }
     }
 }
@@ -129,7 +137,7 @@ proof fn stays_thorough(
 ) {
   require is_thorough(junction, behavior, before)
   require before.search.examined < before.search.links.size
-  require has_recorded(before.search, after.search, steps), steps.size == events.size
+  require has_recorded(junction, before.search, after.search, steps), steps.size == events.size
   require keeps_first(before.sightings, after.sightings, before.search.examined)
   require every _, sighting in after.sightings { sighting.from <= before.search.examined }
   require every outcome in steps {
@@ -220,7 +228,7 @@ proof fn harm_is_a_trouble(junction: Layout, behavior: Behavior, state: State, e
   claim goes_well(junction, behavior, state, event)
 
   if meaning.state_after(junction, behavior, state, event) is some(after)
-      and meaning.asked(behavior, state.scene, event) is some(request) {
+      and meaning.asked(junction, behavior, state.scene, event) is some(request) {
     prove not meaning.has_trouble(junction, behavior, state, event, Trouble {
       problem: :disagreement(request),
       rules: after.rules(),

@@ -40,10 +40,17 @@ spec fn is_covered(junction: Layout, behavior: Behavior, found: Exploration) -> 
 }
 
 // Each state that's new to the search is where one of these steps safely led.
-spec fn adds_only(before: Search<State>, after: Search<State>, steps: [Step?]) -> Bool {
+spec fn adds_only(
+  junction: Layout,
+  before: Search<State>,
+  after: Search<State>,
+  steps: [Step?],
+) -> Bool {
   every id in before.states.size..after.states.size {
     any outcome in steps {
-      outcome is some(step) and step.dangers.is_empty() and step.after == after.states.key_at(id)
+      outcome is some(step)
+        and step.dangers.is_empty()
+        and meaning.settled(junction, step.after) == after.states.key_at(id)
     }
   }
 }
@@ -58,8 +65,8 @@ proof fn stays_covered(
 ) {
   require is_covered(junction, behavior, before)
   require before.search.examined < before.search.links.size
-  require has_recorded(before.search, after.search, steps), steps.size == events.size
-  require adds_only(before.search, after.search, steps)
+  require has_recorded(junction, before.search, after.search, steps), steps.size == events.size
+  require adds_only(junction, before.search, after.search, steps)
   require after.coverage.has_noted(
     before.coverage,
     junction,
@@ -200,7 +207,7 @@ proof fn move_is_made(junction: Layout, behavior: Behavior, events: [Event], eve
   require events.size <= Size.max_items(), meaning.are_events(junction, events)
   claim if meaning.reached(junction, behavior, events) is some(state)
       and meaning.state_after(junction, behavior, state, event) is not none
-      and meaning.asked(behavior, state.scene, event) is some(request) {
+      and meaning.asked(junction, behavior, state.scene, event) is some(request) {
     match request {
       :proceed(from, to) => can_move(junction, behavior, from, to)
       :leave(from) => can_move(junction, behavior, from, none)
