@@ -621,3 +621,201 @@ test "any number of trains may arrive, and each has the next number" {
         """,
     }
 }
+
+test "a route may send a train out against the traffic" {
+  junction = """
+    track A B C
+    signal S at B facing west
+    route Back from S over A
+    entry Up at A facing east
+    signal H at A facing east
+    train Red at B facing west
+    """
+  expect interlock("check layout", junction) == Run {
+    code: 1,
+    output: """
+      DANGER under both sets of rules: train Red leaves from A against the traffic
+        1. set Back  # signal S clears
+        2. move Red  # from B to A
+        3. move Red  # leaves from A
+
+      FAILED: 1 danger and 0 disagreements. Every reachable state was examined (4 states).
+      """,
+  }
+}
+
+test "arrivals test routes, and a pass names those that they don't" {
+  junction = """
+    track A B C
+    signal H at A facing east
+    signal S at B facing west
+    route In from H over B C
+    route Out from S over A
+    entry Up at A facing east
+    exit at A facing west
+    exit at C facing east
+    """
+  expect interlock("check layout", junction) == Run {
+    code: 0,
+    output: """
+      UNTESTED: no train passes the signal on route Out
+
+      PASSED: no danger and no disagreement, but 1 route is untested. Every reachable state was examined (12 states).
+      """,
+  }
+}
+
+test "a dead track circuit lets an arrival collide, and each sequence numbers afresh" {
+  junction = """
+    track A B C
+    undetected A
+    signal H at A facing east
+    route In from H over B
+    entry Up at A facing east
+    exit at A facing west
+    train Zed at C facing west
+    """
+  events =
+    "1. enter Up\n2. enter Up\n3. move Zed\n" + "1. enter Up\n2. set In\n3. move Up-1\n4. move Zed"
+  expect interlock("replay layout events", junction, events) == Run {
+    code: 1,
+    output: """
+        1. enter Up  # Up-1 arrives in A
+        2. enter Up  # Up-2 arrives in A
+      DANGER under both sets of rules: trains Up-1 and Up-2 collide in A
+      Stopped at the danger, with 1 event left.
+
+        1. enter Up   # Up-1 arrives in A
+        2. set In     # signal H clears
+        3. move Up-1  # from A to B
+        4. move Zed   # from C to B
+      DANGER under both sets of rules: trains Zed and Up-1 collide in B
+      """,
+  }
+}
+
+// The passing loop is open at both ends, and has one train of its own.
+fn open_loop() -> Text {
+  lines = samples.text("passing-loop").lines().filter(line => not line.starts_with("train "))
+  lines.join("\n") + "\n" + """
+    entry FromWest at West facing east
+    exit at West facing west
+    entry FromEast at East facing west
+    exit at East facing east
+    train Red at Loop facing west
+    """
+}
+
+test "the layout's own trains are told apart in a count of states, and arrivals aren't" {
+  expect interlock("check layout", open_loop()) == Run {
+    code: 0,
+    output: "PASSED: no danger and no disagreement. Every reachable state was examined (1,859 states).",
+  }
+}
+
+test "a number is never reused, and a train that isn't there can't move" {
+  told = """
+      1. set Loop-West    # signal LW clears, P1 moves to reverse
+      2. enter FromWest   # refused
+      3. move Red         # from Loop to P1
+      4. enter FromWest   # refused
+      5. move Red         # from P1 to West
+      6. enter FromWest   # refused
+      7. move Red         # leaves from West
+      8. move Red         # refused
+      9. move FromWest-1  # refused
+     10. enter FromWest   # FromWest-1 arrives in West
+     11. enter FromWest   # refused
+     12. set West-Main    # signal W clears, P1 moves to normal
+     13. move FromWest-1  # from West to P1
+     14. enter FromWest   # FromWest-2 arrives in West
+     15. move FromWest-1  # from P1 to Main
+     16. set Main-East    # signal ME clears
+     17. move FromWest-1  # from Main to P2
+     18. move FromWest-1  # from P2 to East
+     19. move FromWest-1  # leaves from East
+     20. enter FromEast   # FromEast-1 arrives in East
+     21. set West-Loop    # signal W clears, P1 moves to reverse
+     22. move FromWest-2  # from West to P1
+     23. enter FromWest   # FromWest-3 arrives in West
+     24. move FromWest-1  # refused
+    No trouble in 24 events.
+
+      1. enter FromWest   # FromWest-1 arrives in West
+      2. move FromWest-2  # refused
+    No trouble in 2 events.
+    """
+  events = told.lines().filter(line => line.starts_with(" ")).map(line => line.cut('#').0)
+  expect interlock("replay layout events", open_loop(), events.join("\n"))
+    == Run { code: 0, output: told }
+}
+
+test "an entry at an end that joins track is refused, with its line" {
+  expect interlock("check layout", "track A B\nexit at B facing east\nentry Up at A facing west")
+    == Run { code: 2, output: "interlock: layout:3: the east end of A joins track" }
+}
+
+test "a replay refuses any arrival that has yet to come, and no other name is known" {
+  junction = "track A\nentry Up at A facing east"
+  late = each("Up-1", "Up-123456789012345678901234567890")
+  expect interlock("replay layout events", junction, "move {late}")
+    == Run { code: 0, output: "  1. move {late}  # refused\nNo trouble in 1 event." }
+
+  wrong = each("move Up", "move Up-0", "move Up-01", "move Down-1", "enter Up-1", "move Up-1 Up-2")
+  expect interlock("replay layout events", junction, wrong) == Run {
+    code: 2,
+    output: "interlock: events:1: expected set ROUTE, cancel ROUTE, throw SWITCH, enter ENTRY or move TRAIN from this layout, not {wrong}",
+  }
+}
+
+test "a headline lists arrivals in the order that they came, whatever their entries" {
+  junction = """
+    track A
+    track X
+    crossing A X
+    entry Up at A facing east
+    entry Down at X facing west
+    exit at A facing east
+    """
+  (events, trains) = each(
+    ("enter Up\nenter Down", "Up-1 and Down-1"),
+    ("enter Up\nmove Up-1\nenter Down\nenter Up", "Down-1 and Up-2"),
+  )
+  expect interlock("replay layout events", junction, events).output.lines().last()
+    == "DANGER under both sets of rules: trains {trains} collide where A crosses X"
+}
+
+test "each one-way end is a danger of its own, counted once" {
+  junction = """
+    track A
+    entry Up at A facing east
+    entry Down at A facing west
+    train Red at A facing east
+    """
+  expect interlock("check layout", junction) == Run {
+    code: 1,
+    output: """
+      DANGER under both sets of rules: train Red leaves from A against the traffic
+        1. move Red  # leaves from A
+
+      FAILED: 1 danger and 0 disagreements. Every reachable state was examined (1 state).
+      """,
+  }
+
+  without_red = interlock("check layout", junction.replace("train", "#")).output
+  expect without_red.contains("train Up-1 leaves from A against the traffic")
+  expect without_red.contains("train Down-1 leaves from A against the traffic")
+  expect without_red.contains("FAILED: 2 dangers")
+}
+
+test "old rules that refuse an arrival disagree with the new" {
+  OldModule.decide.answer_next([none])
+  expect interlock("replay layout events", "track A\nentry Up at A facing east", "enter Up")
+    == Run {
+      code: 1,
+      output: """
+          1. enter Up  # Up-1 arrives in A, granted by the new rules only
+        DISAGREEMENT: the new rules grant an arrival in A, and the old rules refuse
+        """,
+    }
+}
