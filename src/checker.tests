@@ -253,3 +253,32 @@ test "a fork with open ends and random faults has the troubles that the model fi
   for fault in faults { plant(edit junction, fault) }
   expect_same_as_model(junction)
 }
+
+test "an open junction that's drawn at random has the troubles that the model finds" (seed: Int) {
+  set_time_limit(120s)
+  expect_same_as_model(junctions.draw_open(seed))
+}
+
+test "300 open junctions have what the model finds, and arrivals meet every kind of danger" {
+  set_time_limit(240s)
+  var dangers = List<safety.Danger>(), collided_on_arrival = 0, passed = 0
+  for seed in 0..300 {
+    junction = junctions.draw_open(seed)
+    result = survey(Railroad(junction))
+    expect_model_agrees(junction, result)
+    if not junction.trains.is_empty() { continue }
+    if result.verdict() == :passed { passed += 1 }
+    for finding in result.findings {
+      :danger(danger) = finding.trouble.problem else continue
+      dangers.push(danger)
+      if finding.turns.last()?.order is some(:enter(_)) { collided_on_arrival += 1 }
+    }
+  }
+
+  expect passed >= 3 and collided_on_arrival >= 10
+  expect dangers.any(it => it is :collision(a, b) and a == b)
+  expect dangers.any(it => it is :collision(a, b) and a != b)
+  expect dangers.any(it => it is :switch_under_train(_))
+  expect dangers.any(it => it is :off_track(_, _))
+  expect dangers.any(it => it is :against_traffic(_))
+}

@@ -1,19 +1,47 @@
 // Draws small junctions at random, for every module's tests. Their routes mostly follow the track,
 // so that trains get somewhere. Their control tables have both missing and needless conflicts.
 import random { Rng }
-import ./layout { End, Heading, Layout, Place, Position, Route, Section, Setting, Signal, Train }
+import ./layout { End, Entry, Heading, Layout, Place, Position, Route, Section, Setting, Signal }
+import ./layout { Train }
 
 pub fn draw(seed: Int) -> Layout {
   var rng = random.new(seed), junction = Layout {}
-  lay_track(edit junction, edit rng)
+  lay_track(edit junction, edit rng, size: rng.between(4, 7))
   for _ in 0..rng.between(1, 3) { add_train(edit junction, edit rng) }
   for _ in 0..rng.between(2, 4) { add_route(edit junction, edit rng) }
   add_conflicts(edit junction, edit rng)
   junction
 }
 
-fn lay_track(edit junction: Layout, edit rng: Rng) {
-  size = rng.between(4, 7)
+// Arrivals fill whatever track they can reach, so these junctions are smaller.
+pub fn draw_open(seed: Int) -> Layout {
+  var rng = random.new(seed), junction = Layout {}
+  lay_track(edit junction, edit rng, size: rng.between(3, 5))
+  for id in 0..junction.sections.size {
+    for heading in Heading.all {
+      open_end(edit junction, Place { section: id, heading }, edit rng)
+    }
+  }
+
+  if junction.entries.is_empty() or rng.chance(0.5) { add_train(edit junction, edit rng) }
+  for _ in 0..rng.between(2, 3) { add_route(edit junction, edit rng) }
+  add_conflicts(edit junction, edit rng)
+  junction
+}
+
+fn open_end(edit junction: Layout, facing_out: Place, edit rng: Rng) {
+  edit end = junction.sections[facing_out.section].end(facing_out.heading)
+  if end != :buffer { return }
+  if rng.chance(0.5) {
+    end = :one_way
+    place = Place { ..facing_out, heading: facing_out.heading.opposite() }
+    junction.entries.push(Entry { name: "E{junction.entries.size}", place })
+  }
+
+  if rng.chance(0.6) { end = :exit }
+}
+
+fn lay_track(edit junction: Layout, edit rng: Rng, size: Int) {
   for id in 0..size {
     junction.sections.push(Section { name: "T{id}", is_detected: rng.chance(0.85) })
   }
@@ -73,12 +101,14 @@ fn add_train(edit junction: Layout, edit rng: Rng) {
 }
 
 fn add_route(edit junction: Layout, edit rng: Rng) {
+  starts = junction.trains.map(it => it.start) + junction.entries.map(it => it.place)
   signal = if rng.chance(0.6) {
-    junction.trains[rng.below(junction.trains.size)].start
+    starts[rng.below(starts.size)]
   } else {
     any_place(junction, edit rng)
   }
 
+  if junction.end_ahead(signal) == :exit { return }
   var route = Route { name: "R{junction.routes.size}", signal, sections: [] }
   trace_track(junction, edit route, edit rng)
   if route.sections.is_empty() or rng.chance(0.3) { spoil(junction, edit route, edit rng) }
@@ -141,6 +171,8 @@ pub fn write(junction: Layout) -> Text {
   var lines = names.map(name => "track {name}")
   for section in junction.sections {
     for next in legs(section.east) { lines.push("track {section.name} {names[next]}") }
+    if section.west == :exit { lines.push("exit at {section.name} facing west") }
+    if section.east == :exit { lines.push("exit at {section.name} facing east") }
     for end in [section.west, section.east] {
       :fork(normal, other) = end else continue
       lines.push("switch {section.name} normal {names[normal]} reverse {names[other]}")
@@ -152,6 +184,7 @@ pub fn write(junction: Layout) -> Text {
   hidden = junction.sections.filter(it => not it.is_detected).map(it => it.name)
   for some_names in hidden.chunks(3) { lines.push("undetected {some_names.join(" ")}") }
   for it in junction.signals { lines.push("signal {it.name} {place_text(names, it.place)}") }
+  for it in junction.entries { lines.push("entry {it.name} {place_text(names, it.place)}") }
   for it in junction.trains { lines.push("train {it.name} {place_text(names, it.start)}") }
   for id, route in junction.routes {
     signal = junction.signals.first_where(it => it.place == route.signal) else panic("no signal")

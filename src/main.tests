@@ -1,4 +1,5 @@
 // These tests run the real main, and the real Rust module, with a fake disk and fake streams.
+import random
 import runtime
 import sockets
 import system { FakeDisk, FakeEnv, FakeLog, FakeStdout }
@@ -274,8 +275,9 @@ test "a sequence of a hundred events or more can be pasted into a replay" {
 test "the sequences for junctions that are drawn at random can be pasted into a replay" {
   set_time_limit(120s)
   for seed in 0..40 {
-    junction = junctions.write(junctions.draw(seed))
-    for it in replay_report(junction) { expect it.ending.has(it.headline) }
+    for junction in [junctions.draw(seed), junctions.draw_open(seed)] {
+      for it in replay_report(junctions.write(junction)) { expect it.ending.has(it.headline) }
+    }
   }
 }
 
@@ -304,6 +306,7 @@ test "the sequences of a report can be replayed together, each from the start" {
 test "a whole report replays to just what its sequences do, one at a time" {
   set_time_limit(120s)
   drawn = List.filled_by(40, seed => junctions.write(junctions.draw(seed)))
+    + List.filled_by(40, seed => junctions.write(junctions.draw_open(seed)))
   var with_several = 0
   for junction in drawn + samples.names().map(name => samples.text(name)) {
     retellings = replay_report(junction)
@@ -818,4 +821,55 @@ test "old rules that refuse an arrival disagree with the new" {
         DISAGREEMENT: the new rules grant an arrival in A, and the old rules refuse
         """,
     }
+}
+
+// Follows the trains by their names alone, as a reader would. Returns how many moves they made.
+fn expect_names_follow_trains(junction: Layout, told: [Str]) -> Int {
+  var sections = Map.of(junction.trains, it => (it.name, junction.sections[it.start.section].name))
+  var counts = Map<Text, Int>(), moves = 0
+  for line in told {
+    match line.replace(",", "").words().map(word => "{word}") {
+      [_, "enter", entry, "#", name, "arrives", "in", section, ..] => {
+        counts.increment(entry)
+        expect name == "{entry}-{counts[entry]}"
+        sections[name] = section
+      }
+      [_, "move", name, "#", "from", from, "to", to, ..] => {
+        expect sections.get(name) == from
+        sections[name] = to
+        moves += 1
+      }
+      [_, "move", name, "#", "turns", "round", "in", section, ..] =>
+        expect sections.get(name) == section
+      [_, "move", name, "#", "leaves", "from", section, ..] =>
+        expect sections.swap_remove(name) == section
+      [_, "move", name, "#", "refused"] => if sections.get(name) is some(section) {
+        expect junction.signals.any(it => junction.sections[it.place.section].name == section)
+      }
+      else => {}
+    }
+  }
+
+  moves
+}
+
+test "in random traffic, each train keeps its name from its arrival until it leaves" {
+  set_time_limit(120s)
+  var moves = 0
+  for seed in 0..150 {
+    var rng = random.new(seed)
+    junction = if seed % 3 == 0 { notation.parse(open_loop()) } else { junctions.draw_open(seed) }
+    var choices =
+      junction.routes.map(it => "set {it.name}") + junction.trains.map(it => "move {it.name}")
+    for it in junction.entries {
+      choices.append(["enter {it.name}"] + List.filled_by(4, at => "move {it.name}-{at + 1}"))
+    }
+
+    events = List.filled_by(200, _ => copy choices[rng.below(choices.size)]).join("\n")
+    result = interlock("replay layout events", junctions.write(junction), events)
+    expect result.code <= 1
+    moves += expect_names_follow_trains(junction, result.output.lines())
+  }
+
+  expect moves >= 300
 }

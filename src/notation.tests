@@ -39,8 +39,9 @@ test "every section that an undetected line names is dead, and each has to exist
 
 test "a junction reads back as it was written" {
   for seed in 0..200 {
-    junction = junctions.draw(seed)
-    expect parse(junctions.write(junction)) == junction
+    for junction in [junctions.draw(seed), junctions.draw_open(seed)] {
+      expect parse(junctions.write(junction)) == junction
+    }
   }
 }
 
