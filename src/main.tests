@@ -187,6 +187,8 @@ test "each sample's planted fault is found" {
     ("passing-loop", 0, "PASSED"),
     ("double-junction", 0, "PASSED"),
     ("crossover", 0, "PASSED"),
+    ("one-way-junction", 0, "PASSED"),
+    ("following-train", 1, "DANGER under both sets of rules: trains Up-1 and Up-2 collide in Up2"),
     (
       "needless-conflict",
       1,
@@ -223,6 +225,7 @@ test "a sample passes once its fault is mended" {
   (name, fault, mended) = each(
     ("short-route", "Home    over Bridge", "Home over Bridge Platform"),
     ("dead-track-circuit", "undetected P", ""),
+    ("following-train", "U1 over PU   ", "U1 over PU Up2"),
     ("wrong-switch", "P=normal", "P=reverse"),
   )
   expect interlock("check layout", samples.text(name).replace(fault, mended)).code == 0
@@ -872,4 +875,19 @@ test "in random traffic, each train keeps its name from its arrival until it lea
   }
 
   expect moves >= 300
+}
+
+test "the one-way junction passes with no train line, and every route is tested" {
+  expect interlock("check layout", samples.text("one-way-junction")) == Run {
+    code: 0,
+    output: "PASSED: no danger and no disagreement. Every reachable state was examined (1,152 states).",
+  }
+}
+
+test "the short route fails without Blue, once trains can arrive" {
+  junction = samples.text("short-route").replace("train Blue", "#")
+  expect interlock("check layout", junction).code == 0
+
+  result = interlock("check layout", junction + "entry Up at Approach facing east")
+  expect result.code == 1 and result.output.contains("trains Red and Up-1 collide in Platform")
 }

@@ -45,6 +45,25 @@ separate_lines 6 > large
 expect_exit 0 "$PROGRAM" check large
 expect_text 'no disagreement. Every reachable state was examined (262,144 states)'
 
+# Each of these lines has 8 states, however many trains have run over it.
+{
+  separate_lines 5 | grep -v '^train'
+  for n in $(seq 5); do
+    echo "entry E$n at A$n facing east"
+    echo "exit at C$n facing east"
+  done
+} > open
+expect_exit 0 "$PROGRAM" check open
+expect_text 'no disagreement. Every reachable state was examined (32,768 states)'
+
+# A replay doesn't slow down with the trains that have come and gone.
+for n in $(seq 20000); do
+  printf 'enter E1\nset R1\nmove E1-%s\nmove E1-%s\nmove E1-%s\n' "$n" "$n" "$n"
+done > traffic
+expect_exit 0 "$PROGRAM" replay open traffic
+expect_text 'move E1-20000  # leaves from C1'
+expect_text 'No trouble in 100,000 events'
+
 # The one train stands in every route for good, so none of them can be set.
 {
   printf 'track A\nsignal S at A facing east\ntrain T at A facing east\n'
