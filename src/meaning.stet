@@ -3,8 +3,9 @@
 // It's written from README.md, and mustn't be merged with the code in railroad.stet that it checks.
 // The new rules are as locking.stet specifies them, and it takes the old module as it finds it.
 import ./coverage { Milestone }
-import ./layout { EntryId, Layout, Place, Position, RouteId, SectionId, Setting, TrainId }
+import ./layout { Layout, Place, Position, RouteId, SectionId, Setting, TrainId }
 import ./locking { Locks, Panel }
+import ./naming { Arrival }
 import ./old_module { Relays, Yard }
 import ./railroad { Event, State, Step, Trouble }
 import ./request { Request }
@@ -210,10 +211,9 @@ pub spec fn settled(junction: Layout, state: State) -> State {
   trains = state.scene.trains
   own = junction.trains.size
   if trains.size <= own { return state }
-  arrivals = trains[own..].filter_map(train => train).sorted_by(place => place.section)
   State {
     ..state,
-    scene: Scene { ..state.scene, trains: trains[..own] + arrivals.map(place => some(place)) },
+    scene: Scene { ..state.scene, trains: trains[..own] + safety.by_section(trains[own..]) },
   }
 }
 
@@ -245,8 +245,8 @@ pub spec fn causes(
   are_events(junction, events) and has_trouble(junction, behavior, state, last, trouble)
 }
 
-// The events that some orders stand for, and where they leave each arrival, by entry and number.
-pub spec data Reading { events: List<Event>, places: SpecMap<(EntryId, Int), Place> }
+// The events that some orders stand for, and where they leave each arrival.
+pub spec data Reading { events: List<Event>, places: SpecMap<Arrival, Place> }
 
 pub spec fn event_for(earlier: Reading, scene: Scene, order: Order) -> Event? {
   match order {
@@ -256,7 +256,7 @@ pub spec fn event_for(earlier: Reading, scene: Scene, order: Order) -> Event? {
     :enter(entry) => :enter(entry)
     :move(:own(train)) => if scene.place_of(train) is not none { :move(train) } else { none }
     :move(:arrival(it)) => {
-      place = try earlier.places.get((it.entry, it.number))
+      place = try earlier.places.get(it)
       :move(try Size.of(try scene.trains.find_where(train => train == place)))
     }
     :move(:far_off(_)) => none
@@ -267,6 +267,7 @@ pub spec fn event_for(earlier: Reading, scene: Scene, order: Order) -> Event? {
 // This is none if an order names a train that isn't there, or follows a refusal or a danger.
 pub spec fn reading(junction: Layout, behavior: Behavior, orders: [Order]) -> Reading? {
   claim if result is some(it) { it.events.size == orders.size }
+  claim if result is some(it) and are_orders(junction, orders) { are_events(junction, it.events) }
 
   last = orders.last() else return Reading { events: [], places: SpecMap() }
   earlier = try reading(junction, behavior, orders[..orders.size - 1])
@@ -274,11 +275,10 @@ pub spec fn reading(junction: Layout, behavior: Behavior, orders: [Order]) -> Re
   events = earlier.events + [try event_for(earlier, scene, last)]
   places = match last {
     :enter(entry) => earlier.places.with_entry(
-      (entry, orders.count_of(last)),
+      Arrival { entry, number: try Size.of(orders.count_of(last)) },
       (try junction.entries.get(entry)).place,
     )
-    :move(:arrival(it)) => {
-      name = (it.entry, it.number)
+    :move(:arrival(name)) => {
       to = behavior.moves.get((try earlier.places.get(name), scene.positions))
       if to is some(place) {
         earlier.places.with_entry(name, place)

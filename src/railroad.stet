@@ -41,8 +41,7 @@ pub fn State.settled(take self, junction: Layout) -> State {
 
   own = junction.trains.size
   if @scene.trains.size <= own { return self }
-  arrivals = @scene.trains[own..].filter_map(train => train).sorted_by(place => place.section)
-  @scene.trains = @scene.trains[..own] + arrivals.map(place => some(place))
+  @scene.trains = @scene.trains[..own] + safety.by_section(@scene.trains[own..])
   self
 }
 
@@ -115,6 +114,7 @@ pub fn all_events(junction: Layout, scene: Scene) -> List<Event> {
     events.has(:set(route)) and events.has(:cancel(route))
   }
 
+  prove every entry in 0..junction.entries.size { events.has(:enter(entry)) }
   prove every train, place in scene.trains { place is none or events.has(:move(train)) }
 
   prove every id, section in junction.sections {
@@ -264,6 +264,7 @@ fn carry_out(
 }
 
 fn scene_after(junction: Layout, take scene: Scene, event: Event, destinations: [Place?]) -> Scene {
+  require if event is :move(train) { scene.place_of(train) is not none }
   claim every behavior: Behavior {
     if are_destinations(behavior, old scene, destinations) {
       meaning.changed(junction, behavior, old scene, event) == result

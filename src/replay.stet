@@ -1,9 +1,9 @@
 // Reads sequences of events, and plays each from the start.
-import ./layout { Layout }
+import ./layout { EntryId, Layout }
 import ./lines { Line }
 import ./meaning { answers_as, are_orders, Behavior, orders_cause }
-import ./naming
-import ./railroad { Event, Railroad, Step, Trouble }
+import ./naming { Arrival }
+import ./railroad { Event, Railroad, State, Step, Trouble }
 import ./roster { Order, Roster }
 import ./safety { Scene }
 
@@ -45,6 +45,24 @@ pub fn play(railroad: Railroad, orders: [Order]) -> List<Turn> {
   for at, order in orders {
     invariant state.keeps_routes_apart(railroad.junction)
     invariant turns.size == at and every done, turn in turns { turn.order == orders[done] }
+    invariant every behavior: Behavior {
+      if answers_as(behavior) {
+        if turns.all(turn => turn.step is not none) {
+          has_come_to(railroad.junction, behavior, orders[..at], state, names)
+        } else {
+          is_dead_end(railroad.junction, behavior, orders[..at])
+        }
+      }
+    }
+
+    invariant every behavior: Behavior {
+      if answers_as(behavior) and are_orders(railroad.junction, orders) {
+        every trouble: Trouble {
+          ends_in(turns, orders[..at], trouble)
+            == orders_cause(railroad.junction, behavior, orders[..at], trouble)
+        }
+      }
+    }
 
     event = names.event_for(state.scene, order)
     outcome = if event is some(it) { railroad.play(state, [it])[0] } else { none }
@@ -55,11 +73,51 @@ pub fn play(railroad: Railroad, orders: [Order]) -> List<Turn> {
 
     turns.push(Turn { order, event, before: state.scene, step: outcome, roster: names })
     step = outcome else continue
-    if not step.dangers.is_empty() { break }
+    if not step.dangers.is_empty() {
+      prove every behavior: Behavior {
+        if answers_as(behavior) {
+          at + 1 == orders.size or meaning.reading(railroad.junction, behavior, orders) is none
+        }
+      } by {
+        nothing_follows(railroad.junction, behavior, orders, at + 1)
+      }
+
+      break
+    }
+
     state = step.after.settled(railroad.junction)
   }
 
   turns
+}
+
+// These orders lead to this state, and the roster has just the names that they give.
+spec fn has_come_to(
+  junction: Layout,
+  behavior: Behavior,
+  orders: [Order],
+  state: State,
+  names: Roster,
+) -> Bool {
+  meaning.reading(junction, behavior, orders) is some(it)
+    and meaning.reached(junction, behavior, it.events) == state
+    and (every arrival: Arrival { names.places.get(arrival) == it.places.get(arrival) })
+    and every entry: EntryId { names.count_at(entry) == orders.count_of(:enter(entry)) }
+}
+
+spec fn is_dead_end(junction: Layout, behavior: Behavior, orders: [Order]) -> Bool {
+  if meaning.reading(junction, behavior, orders) is some(it) {
+    meaning.reached(junction, behavior, it.events) is none
+  }
+}
+
+proof fn nothing_follows(junction: Layout, behavior: Behavior, orders: [Order], played: Int) {
+  require 0 <= played <= orders.size, is_dead_end(junction, behavior, orders[..played])
+  claim played == orders.size or meaning.reading(junction, behavior, orders) is none
+
+  if played < orders.size {
+    nothing_follows(junction, behavior, orders[..orders.size - 1], played)
+  }
 }
 
 // Writes an order as `parse` reads it.

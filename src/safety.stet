@@ -15,6 +15,15 @@ pub type Danger =
 // Returns none if there's no such train on the layout.
 pub fn Scene.place_of(self, train: TrainId) -> Place? { try @trains.get(train) }
 
+// Leaves out the trains that have left, and lists the rest by section. meaning.stet uses this too,
+// so it has claims of its own.
+pub fn by_section(trains: [Place?]) -> List<Place?> {
+  claim result.size <= trains.size and not result.has(none)
+  claim every place: Place { result.count_of(place) == trains.count_of(place) }
+
+  trains.filter(train => train is not none).sorted_by(train => train?.section else 0)
+}
+
 // Returns true if one move can take a train between these places. It turns round at a buffer,
 // leaves at an open end, and otherwise needs the rails at both sides of the joint to lie its way.
 pub fn follows_track(junction: Layout, positions: [Position], from: Place, to: Place?) -> Bool {
