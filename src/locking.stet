@@ -119,6 +119,11 @@ pub fn Locks.decide(self, junction: Layout, panel: Panel, request: Request) -> L
     }
   }
 
+  // A train may always leave where there's no signal, as at an exit, and that changes no lock.
+  claim if request is :leave(from) and (every signal in junction.signals { signal.place != from }) {
+    result == self
+  }
+
   match request {
     :set(route) => if @may_set(junction, panel, route) {
       @with_stage(route, :cleared)

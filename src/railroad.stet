@@ -39,6 +39,15 @@ pub fn State.rules(self) -> Rules {
 pub fn State.settled(take self, junction: Layout) -> State {
   claim result == meaning.settled(junction, old self)
 
+  // No train is lost, made up or moved, and the layout's own keep their numbers.
+  claim every place: Place {
+    result.scene.trains.count_of(place) == (old self).scene.trains.count_of(place)
+  }
+
+  claim every train in 0..junction.trains.size {
+    result.scene.place_of(train) == (old self).scene.place_of(train)
+  }
+
   own = junction.trains.size
   if @scene.trains.size <= own { return self }
   @scene.trains = @scene.trains[..own] + safety.by_section(@scene.trains[own..])
@@ -134,6 +143,10 @@ pub fn Railroad.play(self, state: State, events: [Event]) -> List<Step?> {
     }
   }
 
+  claim every outcome in result {
+    if outcome is some(step) { accounts_for_trains(@junction, state.scene, step) }
+  }
+
   // Each step follows from the two sets of rules and from its event, and has just its troubles.
   claim every behavior: Behavior {
     if answers_as(behavior) {
@@ -178,6 +191,10 @@ pub fn Railroad.play(self, state: State, events: [Event]) -> List<Step?> {
       }
     }
 
+    invariant every outcome in steps {
+      if outcome is some(step) { accounts_for_trains(@junction, state.scene, step) }
+    }
+
     invariant every later in at..events.size { old_answers[later] == given[later] }
     invariant every behavior: Behavior {
       if answers_as(behavior) {
@@ -207,6 +224,22 @@ pub spec fn spares_switches(junction: Layout, before: State, after: State) -> Bo
     before.scene.positions.get(switch) == after.scene.positions.get(switch)
       or locks.is_free(junction, meaning.panel(junction, before.scene), switch)
   }
+}
+
+// A train appears only at an entry, and one that disappears other than by an exit is a danger.
+pub spec fn accounts_for_trains(junction: Layout, before: Scene, step: Step) -> Bool {
+  every train: TrainId {
+    match (before.place_of(train), step.after.scene.place_of(train)) {
+      (none, some(place)) => any entry in junction.entries { entry.place == place }
+      (some(place), none) => faces_exit(junction, place) or not step.dangers.is_empty()
+      else => true
+    }
+  }
+}
+
+spec fn faces_exit(junction: Layout, place: Place) -> Bool {
+  section = junction.sections.get(place.section) else return false
+  (if place.heading == :east { section.east } else { section.west }) is :exit
 }
 
 spec fn are_destinations(behavior: Behavior, scene: Scene, destinations: [Place?]) -> Bool {
@@ -246,6 +279,8 @@ fn carry_out(
   claim if result is some(step) {
     (step.disagreement is not none) == (before.rules() == :both and old_grants != new_grants)
   }
+
+  claim if result is some(step) { accounts_for_trains(junction, before.scene, step) }
 
   // A danger is reported whoever allowed it.
   claim if result is some(step) {

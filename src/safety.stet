@@ -21,7 +21,7 @@ pub fn by_section(trains: [Place?]) -> List<Place?> {
   claim result.size <= trains.size and not result.has(none)
   claim every place: Place { result.count_of(place) == trains.count_of(place) }
 
-  trains.filter(train => train is not none).sorted_by(train => train?.section else 0)
+  trains.filter_map(train => train).sorted_by(place => place.section).map(place => some(place))
 }
 
 // Returns true if one move can take a train between these places. It turns round at a buffer,
