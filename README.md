@@ -40,8 +40,29 @@ That's the machine's or the container's memory, unless you set one, as in `STET_
 
 Every state is kept in memory. The samples take well under a second, and two million states took
 about a minute and 600 MB. The replays for a report come on top of that, and aren't held to the
-memory limit. In samples/, passing-loop, double-junction and crossover are safe, and each of the
-others begins by saying what fault was planted in it.
+memory limit. In samples/, passing-loop, double-junction, one-way-junction and crossover are safe,
+and each of the others begins by saying what fault was planted in it.
+
+## Trains that enter and leave
+An end of the track may be an entry, an exit or both. `facing` is the way that the train travels, so
+`entry Up at West facing east` opens West's west end, and `exit at West facing west` lets trains out
+by that same end. A layout with an entry needs no `train` line.
+
+Any number of trains may arrive. Those at entry Up are Up-1, Up-2 and so on, afresh in each
+sequence, and a number is never reused. A headline lists the layout's own trains first, and then
+arrivals in the order that they came. A replay refuses the move of a train that isn't there.
+
+```text
+  1. enter Up   # Up-1 arrives in West
+  2. move Up-1  # from West to East
+  3. move Up-1  # leaves from East
+```
+
+An entry that isn't also an exit is a one-way line. A train that faces out of it doesn't turn round.
+Unless a signal holds it, it leaves against the traffic, which is a danger.
+
+In a count of states, an arrival is only its section and facing. The layout's own trains are told
+apart.
 
 ## Untested routes
 A route is **tested** if some sequence of events sets it, and a move then releases it. Canceling
@@ -60,7 +81,11 @@ layout may have few trains on purpose. A report that's FAILED or UNFINISHED has 
 ## Limits of a check
 - Only routes are counted as untested, so a cut in track that no route uses can still pass
   unremarked.
-- A pass covers only the trains that the layout gives.
+- A pass covers the trains that the layout gives, and any traffic by its entries. An end that isn't
+  marked is still a buffer, so no train comes from there.
+- Nothing beyond an open end is checked. An exit always has room, and a train that has left never
+  meets one that's arriving.
+- Arrivals fill whatever track they can reach, so entries can make for many more states.
 - After a disagreement, the rules that granted the request carry on alone, so mending one
   disagreement may bring out another.
 - A train is one section long, so a fault that needs its tail to foul the section behind it won't
@@ -74,14 +99,16 @@ without `#`, `=` or a character that can't be seen, such as a no-break space.
 
 | Line | Meaning |
 |-|-|
-| `track West P1 Main` | These sections join, from west to east. An end that joins nothing is a buffer |
+| `track West P1 Main` | These sections join, from west to east. An end that joins nothing is a buffer, unless it's opened |
 | `switch P1 normal Main reverse Loop` | Names the legs of a section where the track forks |
 | `crossing XU XD` | The sections cross on a diamond, so trains in both collide |
 | `undetected P1` | The section's track circuit is dead, so the rules always see it as clear |
+| `entry Up at West facing east` | Trains may arrive there, by the end behind them, which can't join track |
+| `exit at East facing east` | A train that's there and faces that way may leave. That end can't join track, or have a signal |
 | `signal W at West facing east` | Holds a train that's there and faces that way, until a route is set |
 | `route In from W over P1 Main P1=normal` | The sections that a route locks, in order, and the switches that it sets |
 | `conflict In with Out Shunt` | The old control table keeps the first route apart from each of the others |
-| `train Red at West facing east` | Where a train starts |
+| `train Red at West facing east` | Where a train starts. It can't have a name that an arrival could |
 
 ## Events and rules
 At the start every switch is normal and no route is set. Then any event may come at any time.
@@ -91,15 +118,18 @@ At the start every switch is normal and no route is set. Then any event may come
 | `set ROUTE` | It isn't set, nor is any route that it has a `conflict` with, and its sections are clear | No set route has the same signal, shares or crosses one of its sections, or holds a switch that has to move. Its sections, any that cross them, and the switches that have to move are clear |
 | `cancel ROUTE` | It's set, and no train has passed its signal | The same |
 | `throw SWITCH` | It's clear, and no set route holds it | The same |
+| `enter ENTRY` | Its section is clear, and no set route lists that among its sections | The same |
 | `move TRAIN` | No signal holds it | The same |
 
-A move takes a train one section ahead, or turns it round at a buffer. A route lets one train past
-its signal. It's released when any train then enters its last section or turns round there, even if
-that section is `undetected`.
+A move takes a train one section ahead, turns it round at a buffer, or takes it off the layout for
+good at an open end. A route lets one train past its signal. It's released when any train then moves
+into its last section or turns round there, even if that section is `undetected`. A train that
+leaves releases no route.
 
-A **danger** is a collision, a switch that moves under a train, or a move that doesn't follow
-connected track, such as one through a switch that lies against it. A **disagreement** is a request
-that only one set of rules grants. That set then carries on alone, to show where it leads.
+A **danger** is a collision, a switch that moves under a train, a train that leaves against the
+traffic, or a move that doesn't follow connected track, such as one through a switch that lies
+against it. A **disagreement** is a request that only one set of rules grants. That set then carries
+on alone, to show where it leads.
 
 ## What's proved
 The proofs start from the layout as it was read, and end at the findings, the untested routes
@@ -110,13 +140,15 @@ These hold whatever the Rust module answers, right or wrong, **as long as it alw
 answer to the same question**.
 - An event happens exactly when a set of rules that's in charge grants it. Just the detected
   trains occupy a section for the rules, though they're asked about every train's move. The event
-  moves just its own train or switches, all of them.
-- The verdict is a pass only if no sequence of events, of any length, leads to a danger or a
-  disagreement.
+  adds or moves just its own train, or moves just its own switches, all of them.
+- The verdict is a pass only if no sequence of events, of any length and with any number of
+  arrivals, leads to a danger or a disagreement. There an arrival is known only by its place, so the
+  module is always shown the arrivals' sections in the same order, whichever came first.
 - A search that finishes finds every trouble that any sequence causes, whichever rules allowed it.
   A danger that's found under both sets of rules may stand for the same one under either alone.
 - Each sequence that's found causes its trouble, and no shorter one does, even if the search was
-  cut short. Every replay of those events ends in that trouble.
+  cut short. Every replay of those events, with those train names, ends in that trouble. There the
+  Nth train to come by an entry has number N, and keeps it as it moves.
 - A pass finds every route that no sequence of events tests, and no other, each with the first
   reason that's true of it. They come once each, in the layout's order, and no other verdict has
   any. A route counts as set or released by the new rules' locks, since the old can't be read.
@@ -125,7 +157,9 @@ answer to the same question**.
 
 These hold even if it doesn't.
 - A step that's granted has a danger exactly when trains collide, a switch moves under one, or the
-  train that moved left the track.
+  train that moved left the track or went against the traffic.
+- A step adds a train only at an entry, and one that takes a train off other than by an exit has a
+  danger. Between steps no train is lost, added or moved.
 - The verdict is a pass only if every state that was found was examined. A search that was cut short
   and found nothing is unfinished. States are left over only if `--max-states` was reached, or the
   check for a signal or a shortage of memory said to stop.
@@ -138,8 +172,9 @@ These hold even if it doesn't.
   train that they're shown, or move a switch that they've locked or that has a detected train.
 
 ## What's checked on every run
-- Each sequence is replayed from the start before it's shown. Every event has to be granted, and the
-  last has to be the same step as in the search. If not, there's no report, and the exit code is 4.
+- Each sequence is replayed from the start before it's shown, by its trains' names. Every event has
+  to be granted, and the last has to be the same step as in the search. If not, there's no report,
+  and the exit code is 4.
 - The Rust module has to give one answer for each request.
 
 ## What's only tested
@@ -147,9 +182,12 @@ These hold even if it doesn't.
 - Reading the command line, a layout or a list of events, the wording and the order of a report, and
   the exit code of `replay`. Junctions that are drawn at random read back as they were written, and
   their printed sequences replay.
+- Which names a headline or a remark gives, and that states which differ only in their arrivals'
+  names count as one.
 - That a signal or a shortage of memory stops a search, and nothing else does. That its sequences
   pass the check above, and so that a safe layout does pass.
 
 The whole checker, with the real Rust module, is also compared with a separate plain model, for its
 troubles and its untested routes. That's done on the samples, on a fork with random faults, and on
-junctions that are drawn at random, with up to seven sections, four routes and three trains.
+junctions that are drawn at random, with up to seven sections, four routes and three trains, or with
+up to five sections, and entries and exits.
