@@ -202,7 +202,6 @@ fn collisions(junction: Layout, scene: Scene) -> List<Danger> {
   for i, train in scene.trains {
     for j in 0..i {
       invariant are_collisions(junction, scene, found)
-      invariant every y in 0..j { covers(junction, found, train, scene.trains[y]) }
       invariant every x in 0..i {
         every y in 0..x { covers(junction, found, scene.trains[x], scene.trains[y]) }
       }
