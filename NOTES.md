@@ -1,7 +1,11 @@
 # Notes
 
 ## Open questions
-None.
+- An `as` list begins again after its last name, so a name can come round while the train that had
+  it is still on the layout. Is this what trainees should see then? Both trains have the name in
+  remarks and headlines, as in "trains 101 and 101 collide", and `move 101` moves the one that came
+  last. A report moves the earlier one as `move Up-1`, though the ticket wants listed names in
+  steps, since `move 101` wouldn't replay (rule 6). Holding the arrival back would break rule 12.
 
 ## Rules that must always hold
 1. A layout passes only when every reachable state has been examined and none has any trouble.
@@ -20,6 +24,7 @@ None.
 10. A layout with entries passes only if no traffic, of any number of trains arriving in any order,
     leads to trouble.
 11. A train appears only at an entry, and any that disappears other than by an exit is reported.
+12. Adding `as` to a layout changes no verdict, exit code, count of states or trouble.
 
 ## Other rules
 - Each trouble is shown once, by one of its shortest sequences, and shorter ones come first. The
@@ -34,9 +39,11 @@ None.
   refused. So is a section that forks more than once. A route that doesn't match the track is
   accepted, and then checked.
 - Where a signal stands at an exit, the mistake is in the signal's line. Where a train has an
-  arrival's name, it's in the train's line.
+  arrival's name, listed or numbered, it's in the train's line. Where two entries list a name, it's
+  in the later line.
 - An arrival's number is written in plain digits, from 1 up and with no limit. So `Up-0` and `Up-01`
-  are free for a `train` line, and are otherwise a mistake in a replay.
+  are free for a `train` line or an `as` list, and are otherwise a mistake in a replay.
+- In a replay, remarks and headlines give a train its listed name, even if its step says `Up-1`.
 - Case counts in a name, but not whether an accent was typed with its letter or after it.
 - Trains that are stuck for good aren't a trouble.
 - An arrival is refused only for its own section. Neither set of rules looks at what crosses that,
