@@ -29,6 +29,16 @@ pub fn draw_open(seed: Int) -> Layout {
   junction
 }
 
+// The same junction as `draw_open` gives, with lists so short that their names soon come round.
+pub fn draw_listed(seed: Int) -> Layout {
+  var rng = random.new(seed), junction = draw_open(seed)
+  for edit entry in junction.entries {
+    entry.timetable = List.filled_by(rng.between(0, 3), at => "{entry.name}T{at}")
+  }
+
+  junction
+}
+
 fn open_end(edit junction: Layout, facing_out: Place, edit rng: Rng) {
   edit end = junction.sections[facing_out.section].end(facing_out.heading)
   if end != :buffer { return }
@@ -184,7 +194,11 @@ pub fn write(junction: Layout) -> Text {
   hidden = junction.sections.filter(it => not it.is_detected).map(it => it.name)
   for some_names in hidden.chunks(3) { lines.push("undetected {some_names.join(" ")}") }
   for it in junction.signals { lines.push("signal {it.name} {place_text(names, it.place)}") }
-  for it in junction.entries { lines.push("entry {it.name} {place_text(names, it.place)}") }
+  for it in junction.entries {
+    listed = if it.timetable.is_empty() { "" } else { " as {it.timetable.join(" ")}" }
+    lines.push("entry {it.name} {place_text(names, it.place)}{listed}")
+  }
+
   for it in junction.trains { lines.push("train {it.name} {place_text(names, it.start)}") }
   for id, route in junction.routes {
     signal = junction.signals.first_where(it => it.place == route.signal) else panic("no signal")

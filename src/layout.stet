@@ -24,8 +24,8 @@ pub data Section { name: Text, west: End = :buffer, east: End = :buffer, is_dete
 pub data Place { section: SectionId, heading: Heading }
 pub data Train { name: Text, start: Place }
 
-// `place` is where a train stands once it has arrived.
-pub data Entry { name: Text, place: Place }
+// `place` is where a train stands once it has arrived. `timetable` has the names after `as`.
+pub data Entry { name: Text, place: Place, timetable: List<Text> = [] }
 
 // A signal holds a train at its place until one of its routes is set.
 pub data Signal { name: Text, place: Place }

@@ -891,3 +891,17 @@ test "the short route fails without Blue, once trains can arrive" {
   result = interlock("check layout", junction + "entry Up at Approach facing east")
   expect result.code == 1 and result.output.contains("trains Red and Up-1 collide in Platform")
 }
+
+test "a listed name that's taken is refused, with its line" {
+  (names, other_line, message) = each(
+    ("101 103", "entry Down at B facing west as 102 103", "3: there's already a train named 103"),
+    ("101 Pilot", "train Pilot at B facing west", "3: there's already a train named Pilot"),
+    (
+      "101 Down-2",
+      "entry Down at B facing west",
+      "2: a train can't be named Down-2, since an arrival could be",
+    ),
+  )
+  expect interlock("check layout", "track A B\nentry Up at A facing east as {names}\n{other_line}")
+    == Run { code: 2, output: "interlock: layout:{message}" }
+}

@@ -14,7 +14,7 @@ table Keyword | form: Str {
   switch      | "switch SECTION normal SECTION reverse SECTION"
   crossing    | "crossing SECTION SECTION"
   undetected  | "undetected SECTION..."
-  entry       | "entry NAME at SECTION facing east|west"
+  entry       | "entry NAME at SECTION facing east|west [as NAME...]"
   exit        | "exit at SECTION facing east|west"
   signal      | "signal NAME at SECTION facing east|west"
   route       | "route NAME from SIGNAL over SECTION... [SWITCH=normal|reverse]..."
@@ -56,7 +56,8 @@ type Draft {
   signals: Names = Names { kind: "signal" },
   routes: Names = Names { kind: "route" },
   entries: Names = Names { kind: "entry", article: "an" },
-  trains: Names = Names { kind: "train" },
+  trains: Names = Names { kind: "train" },  // The names that entries list are among these.
+  entry_lines: List<Line> = [],
 
   // The forks that have no `switch` line yet, each with the number of the line that made it.
   bare_forks: Map<SectionId, Int> = Map(),
@@ -90,7 +91,10 @@ fn Draft.add(edit self, keyword: Keyword, line: Line) {
       @layout.sections[@sections.find(line, name)].is_detected = false
     }
     ["entry", name, "at", section, "facing", heading] =>
-      @add_entry(line, name, @place(line, section, heading))
+      @add_entry(line, name, @place(line, section, heading), timetable: [])
+    ["entry", _, "at", _, "facing", _, "as"] => fail line.mistake("expected a name after as")
+    ["entry", name, "at", section, "facing", heading, "as", ..] =>
+      @add_entry(line, name, @place(line, section, heading), timetable: line.words[7..])
     ["exit", "at", section, "facing", heading] =>
       @open_end(line, @place(line, section, heading), :exit)
     ["signal", name, "at", section, "facing", heading] =>
@@ -108,6 +112,11 @@ fn Draft.finish(take self) -> Layout {
   for section, line in @bare_forks {
     name = @layout.sections[section].name
     fail Mistake { line, message: "the track forks at {name}, so it needs a switch line" }
+  }
+
+  // This waits until now, since a listed name may be that of a later entry's arrival.
+  for id, entry in @layout.entries {
+    for name in entry.timetable { @refuse_numbered(@entry_lines[id], name) }
   }
 
   // An empty file mustn't pass as a safe junction.
@@ -170,10 +179,12 @@ fn Draft.add_crossing(edit self, line: Line, first: Str, second: Str) {
 }
 
 // Trains come in by the end that's behind them.
-fn Draft.add_entry(edit self, line: Line, name: Str, place: Place) {
+fn Draft.add_entry(edit self, line: Line, name: Str, place: Place, timetable: [Text]) {
   @entries.declare(line, name)
+  for listed in timetable { @trains.declare(line, listed) }
   @open_end(line, Place { ..place, heading: place.heading.opposite() }, :one_way)
-  @layout.entries.push(Entry { name, place })
+  @layout.entries.push(Entry { name, place, timetable })
+  @entry_lines.push(line)
 }
 
 // Entries are read first, so an end that's both finishes as an exit.
@@ -245,10 +256,7 @@ fn Draft.add_conflicts(edit self, line: Line, name: Str, others: [Text]) {
 
 fn Draft.add_train(edit self, line: Line, name: Str, start: Place) {
   @trains.declare(line, name)
-  if naming.read_arrival(@layout, name) is not none {
-    fail line.mistake("a train can't be named {name}, since an arrival could be")
-  }
-
+  @refuse_numbered(line, name)
   for other in @layout.trains {
     if @layout.fouls(other.start.section, start.section) {
       fail line.mistake("train {other.name} is in the way")
@@ -256,6 +264,12 @@ fn Draft.add_train(edit self, line: Line, name: Str, start: Place) {
   }
 
   @layout.trains.push(Train { name, start })
+}
+
+fn Draft.refuse_numbered(self, line: Line, name: Str) {
+  if naming.read_arrival(@layout, name) is not none {
+    fail line.mistake("a train can't be named {name}, since an arrival could be")
+  }
 }
 
 fn Draft.place(self, line: Line, section: Str, heading: Str) -> Place {

@@ -39,7 +39,7 @@ test "every section that an undetected line names is dead, and each has to exist
 
 test "a junction reads back as it was written" {
   for seed in 0..200 {
-    for junction in [junctions.draw(seed), junctions.draw_open(seed)] {
+    for junction in [junctions.draw(seed), junctions.draw_open(seed), junctions.draw_listed(seed)] {
       expect parse(junctions.write(junction)) == junction
     }
   }
@@ -183,7 +183,7 @@ test "an entry opens the end behind its trains, which may be an exit too" {
 test "an entry needs a free end and a name of its own" {
   expect mistake_in("entry Up at A facing west") == "5: the east end of A joins track"
   expect mistake_in("entry at A facing east")
-    == "5: expected: entry NAME at SECTION facing east|west"
+    == "5: expected: entry NAME at SECTION facing east|west [as NAME...]"
 
   entry = "entry Up at A facing east\n"
   expect mistake_in(entry + "entry Up at B facing west") == "6: there's already an entry named Up"
@@ -201,4 +201,34 @@ test "a train can't have a name that an arrival could" {
     == "5: a train can't be named {taken}, since an arrival could be"
   expect mistake_in("train {each("Up", "Up-0", "Up-01", "Down-1")} at B facing west{entry}")
     == "none"
+}
+
+const up_as = "entry Up at A facing east as "
+
+test "an entry may list names for its trains" {
+  expect parse(fork + up_as + "101 1A07 as Up  # 105").entries[0].timetable
+    == ["101", "1A07", "as", "Up"]
+  expect mistake_in(up_as + each("", "# 101")) == "5: expected a name after as"
+  expect mistake_in("entry Up at A facing east 101").starts_with("5: expected: entry NAME at")
+  expect mistake_in(up_as + "101 a=b") == "5: a name can't have = in it, as a=b does"
+  expect mistake_in(up_as + "10\u{200b}1").ends_with("which can't be seen")
+}
+
+test "a name is listed only once, and no train line has it" {
+  expect mistake_in(up_as + "101 103 101") == "5: there's already a train named 101"
+  expect mistake_in(up_as + "\u{e9} e\u{301}") == "5: there's already a train named \u{e9}"
+  expect mistake_in(up_as + "101 103\nentry Down at B facing west as 102 103")
+    == "6: there's already a train named 103"
+  expect mistake_in(up_as + "101 Pilot\ntrain Pilot at B facing west")
+    == "6: there's already a train named Pilot"
+  expect mistake_in(up_as + "1") == "4: there's already a train named 1"
+}
+
+test "a listed name can't be a numbered one, of an entry on any line" {
+  down = "entry Down at B facing west" + each("", " as 102")
+  taken = each("Up-1", "Down-2", "Down-123456789012345678901234567890")
+  message = "a train can't be named {taken}, since an arrival could be"
+  expect mistake_in("{up_as}101 {taken}\n{down}") == "5: {message}"
+  expect mistake_in("{down}\n{up_as}101 {taken}") == "6: {message}"
+  expect mistake_in("{up_as}Down Down-0 Down-01 Branch-1\n{down}") == "none"
 }
