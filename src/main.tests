@@ -905,3 +905,107 @@ test "a listed name that's taken is refused, with its line" {
   expect interlock("check layout", "track A B\nentry Up at A facing east as {names}\n{other_line}")
     == Run { code: 2, output: "interlock: layout:{message}" }
 }
+
+// Replays just the steps of what a replay should print, and expects all of it back.
+fn expect_retold(junction: Str, code: u8, told: Str) {
+  events = told.lines().filter(line => line.starts_with(" ")).map(line => line.cut('#').0)
+  expect interlock("replay layout events", junction, events.join("\n"))
+    == Run { code, output: told }
+}
+
+const timetabled = """
+  track West East
+  signal H at West facing east
+  route In from H over East
+  entry Up at West facing east as 101 103
+  exit at East facing east
+  """
+
+test "arrivals take the listed names in turn, and a refused one takes none" {
+  expect interlock("check layout", timetabled) == Run {
+    code: 0,
+    output: "PASSED: no danger and no disagreement. Every reachable state was examined (6 states).",
+  }
+
+  expect_retold(timetabled, 0, """
+      1. move 101  # refused
+      2. enter Up  # 101 arrives in West
+      3. enter Up  # refused
+      4. set In    # signal H clears
+      5. move 101  # from West to East
+      6. enter Up  # 103 arrives in West
+      7. move 101  # leaves from East
+      8. move 101  # refused
+      9. set In    # signal H clears
+     10. move 103  # from West to East
+     11. enter Up  # 101 arrives in West
+     12. move 103  # leaves from East
+     13. set In    # signal H clears
+     14. move 101  # from West to East
+    No trouble in 14 events.
+    """)
+}
+
+test "a replay still takes numbered names, and each sequence starts from the top of the list" {
+  junction = """
+    track A B C
+    entry Up at A facing east as 101 103
+    exit at A facing west
+    entry Down at C facing west
+    exit at C facing east
+    """
+  expect_retold(junction, 1, """
+      1. enter Up   # 101 arrives in A
+      2. move Up-1  # from A to B
+      3. enter Up   # 103 arrives in A
+      4. move Up-3  # refused
+      5. move Up-2  # from A to B
+    DANGER under both sets of rules: trains 101 and 103 collide in B
+
+      1. enter Down   # Down-1 arrives in C
+      2. enter Up     # 101 arrives in A
+      3. move 101     # from A to B
+      4. move Down-1  # from C to B
+    DANGER under both sets of rules: trains Down-1 and 101 collide in B
+    """)
+}
+
+test "a headline gives a moving train its listed name, whichever name moved it" {
+  junction = "track A\nentry Up at A facing east as 1A07\nentry Down at A facing west"
+  name = each("1A07", "Up-1")
+  expect_retold(junction, 1, """
+      1. enter Up   # 1A07 arrives in A
+      2. move {name}  # leaves from A
+    DANGER under both sets of rules: train 1A07 leaves from A against the traffic
+    """)
+}
+
+test "a listed name is only for a move, and one that isn't listed is a mistake" {
+  wrong = each("enter 101", "move 105", "move 101-1", "move 101 103")
+  result = interlock("replay layout events", timetabled, wrong)
+  expect result.code == 2 and result.output.ends_with("from this layout, not {wrong}")
+}
+
+test "a name that two trains have moves the last to come, until that one leaves" {
+  junction = """
+    track A P B
+    track P C
+    switch P normal B reverse C
+    entry Up at A facing east as 101
+    exit at B facing east
+    exit at C facing east
+    """
+  expect_retold(junction, 0, """
+      1. enter Up   # 101 arrives in A
+      2. move 101   # from A to P
+      3. enter Up   # 101 arrives in A
+      4. move Up-1  # from P to B
+      5. throw P    # P moves to reverse
+      6. move 101   # from A to P
+      7. move 101   # from P to C
+      8. move 101   # leaves from C
+      9. move 101   # leaves from B
+     10. move 101   # refused
+    No trouble in 10 events.
+    """)
+}

@@ -5,7 +5,7 @@
 import ./coverage { Milestone }
 import ./layout { Layout, Place, Position, RouteId, SectionId, Setting, TrainId }
 import ./locking { Locks, Panel }
-import ./naming { Arrival }
+import ./naming { Arrival, Listing, Name }
 import ./old_module { Relays, Yard }
 import ./railroad { Event, State, Step, Trouble }
 import ./request { Request }
@@ -248,18 +248,32 @@ pub spec fn causes(
 // The events that some orders stand for, and where they leave each arrival.
 pub spec data Reading { events: List<Event>, places: SpecMap<Arrival, Place> }
 
-pub spec fn event_for(earlier: Reading, scene: Scene, order: Order) -> Event? {
+// An entry's first train has the first name on its list, and after the last the list begins again.
+pub spec fn is_listed_as(junction: Layout, arrival: Arrival, listing: Listing) -> Bool {
+  names = junction.entries.get(listing.entry)?.timetable else return false
+  arrival.entry == listing.entry
+    and names.size > 0
+    and (arrival.number - 1).floor_mod(names.size) == listing.position
+}
+
+// A listed name means the last to come, of the trains that have it and haven't left.
+pub spec fn arrival_meant(junction: Layout, earlier: Reading, name: Name) -> Arrival? {
+  if name is :arrival(it) { return it }
+  :listed(listing) = name else return none
+  earlier.places.keys().filter(it => is_listed_as(junction, it, listing)).max_by(it => it.number)
+}
+
+pub spec fn event_for(junction: Layout, earlier: Reading, scene: Scene, order: Order) -> Event? {
   match order {
     :set(route) => :set(route)
     :cancel(route) => :cancel(route)
     :throw(switch) => :throw(switch)
     :enter(entry) => :enter(entry)
     :move(:own(train)) => if scene.place_of(train) is not none { :move(train) } else { none }
-    :move(:arrival(it)) => {
-      place = try earlier.places.get(it)
+    :move(name) => {
+      place = try earlier.places.get(try arrival_meant(junction, earlier, name))
       :move(try Size.of(try scene.trains.find_where(train => train == place)))
     }
-    :move(:far_off(_)) => none
   }
 }
 
@@ -272,18 +286,18 @@ pub spec fn reading(junction: Layout, behavior: Behavior, orders: [Order]) -> Re
   last = orders.last() else return Reading { events: [], places: SpecMap() }
   earlier = try reading(junction, behavior, orders[..orders.size - 1])
   scene = (try reached(junction, behavior, earlier.events)).scene
-  events = earlier.events + [try event_for(earlier, scene, last)]
+  events = earlier.events + [try event_for(junction, earlier, scene, last)]
   places = match last {
     :enter(entry) => earlier.places.with_entry(
       Arrival { entry, number: try Size.of(orders.count_of(last)) },
       (try junction.entries.get(entry)).place,
     )
-    :move(:arrival(name)) => {
-      to = behavior.moves.get((try earlier.places.get(name), scene.positions))
+    :move(name) if arrival_meant(junction, earlier, name) is some(mover) => {
+      to = behavior.moves.get((try earlier.places.get(mover), scene.positions))
       if to is some(place) {
-        earlier.places.with_entry(name, place)
+        earlier.places.with_entry(mover, place)
       } else {
-        earlier.places.without(name)
+        earlier.places.without(mover)
       }
     }
     else => earlier.places

@@ -2,7 +2,7 @@
 import ./layout { EntryId, Layout }
 import ./lines { Line }
 import ./meaning { answers_as, are_orders, Behavior, orders_cause }
-import ./naming { Arrival }
+import ./naming { Arrival, Listing }
 import ./railroad { Event, Railroad, State, Step, Trouble }
 import ./roster { Order, Roster }
 import ./safety { Scene }
@@ -64,7 +64,7 @@ pub fn play(railroad: Railroad, orders: [Order]) -> List<Turn> {
       }
     }
 
-    event = names.event_for(state.scene, order)
+    event = names.event_for(railroad.junction, state.scene, order)
     outcome = if event is some(it) { railroad.play(state, [it])[0] } else { none }
     if outcome is some(step) {
       to = if event is some(:move(train)) { step.after.scene.trains[train] } else { none }
@@ -131,10 +131,18 @@ pub fn spell(junction: Layout, order: Order) -> Text {
   }
 }
 
-// Returns every order but the moves of arrivals, of which there's no end.
+// Returns every order but the moves of arrivals by number, of which there's no end.
 fn fixed_orders(junction: Layout) -> List<Order> {
   start = Scene { trains: junction.trains.map(train => some(train.start)), positions: [] }
-  railroad.all_events(junction, start).map(event => Roster().order_for(junction, start, event))
+  var orders =
+    railroad.all_events(junction, start).map(event => Roster().order_for(junction, start, event))
+  for entry, it in junction.entries {
+    for position in 0..it.timetable.size {
+      orders.push(:move(:listed(Listing { entry, position })))
+    }
+  }
+
+  orders
 }
 
 // Reads an order from each line. It may follow a number such as "3.", as it does in a report, and

@@ -18,19 +18,28 @@ pub fn Roster.new() -> Roster { Roster { places: Map(), counts: Map() } }
 
 pub fn Roster.count_at(self, entry: EntryId) -> Size { @counts.get(entry) else 0 }
 
+// Returns the arrival that a name stands for now. If a listed name has come round while an earlier
+// train still has it, it stands for the one that came last.
+pub fn Roster.arrival_named(self, junction: Layout, name: Name) -> Arrival? {
+  match name {
+    :arrival(arrival) => arrival
+    :listed(_) => @places.keys().filter(it => it.name(junction) == name).max_by(it => it.number)
+    :own(_) | :far_off(_) => none
+  }
+}
+
 // Returns none for the move of a train that has left, or hasn't yet arrived.
-pub fn Roster.event_for(self, scene: Scene, order: Order) -> Event? {
+pub fn Roster.event_for(self, junction: Layout, scene: Scene, order: Order) -> Event? {
   match order {
     :set(route) => :set(route)
     :cancel(route) => :cancel(route)
     :throw(switch) => :throw(switch)
     :enter(entry) => :enter(entry)
     :move(:own(train)) => if scene.place_of(train) is none { none } else { :move(train) }
-    :move(:arrival(arrival)) => {
-      place = try @places.get(arrival)
+    :move(name) => {
+      place = try @places.get(try @arrival_named(junction, name))
       :move(try scene.trains.find_where(train => train == place))
     }
-    :move(:far_off(_)) => none
   }
 }
 
@@ -57,7 +66,7 @@ pub fn Roster.note(edit self, junction: Layout, order: Order, to: Place?) {
     number = @count_at(entry) + 1
     @counts[entry] = number
     @places[Arrival { entry, number }] = junction.entries[entry].place
-  } else if order is :move(:arrival(mover)) {
+  } else if order is :move(name) and @arrival_named(junction, name) is some(mover) {
     if to is some(place) {
       @places[mover] = place
     } else {

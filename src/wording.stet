@@ -3,7 +3,7 @@ import unicode
 import ./checker { Survey }
 import ./coverage { Untested }
 import ./layout { Layout, Place, SectionId }
-import ./naming { Arrival, Name }
+import ./naming { Arrival }
 import ./railroad { Rules, Trouble }
 import ./replay { Turn }
 import ./request { Request }
@@ -98,7 +98,7 @@ fn remarks(junction: Layout, turn: Turn) -> Text {
     :cancel(_) => parts.push("the route is released")
     :throw(_) => {}
     :enter(entry) => {
-      name = Name.arrival(Arrival { entry, number: turn.roster.count_at(entry) }).spell(junction)
+      name = arrival_name(junction, Arrival { entry, number: turn.roster.count_at(entry) })
       parts.push(
         "{name} arrives in {section_name(junction, junction.entries[entry].place.section)}"
       )
@@ -202,7 +202,11 @@ table rules_name(rules: Rules) -> Str {
 
 fn moving_train(junction: Layout, turn: Turn) -> Text {
   :move(name) = turn.order else panic("only a move can take a train the wrong way")
-  "train {name.spell(junction)}"
+  "train {if name is :arrival(it) { arrival_name(junction, it) } else { name.spell(junction) }}"
+}
+
+fn arrival_name(junction: Layout, arrival: Arrival) -> Text {
+  arrival.name(junction).spell(junction)
 }
 
 // Names the trains that are in these sections after a turn, the layout's own first.
@@ -216,7 +220,7 @@ fn trains_in(junction: Layout, turn: Turn, sections: [SectionId]) -> Text {
   }
 
   for arrival, place in turn.roster.places {
-    if sections.has(place.section) { names.push(Name.arrival(arrival).spell(junction)) }
+    if sections.has(place.section) { names.push(arrival_name(junction, arrival)) }
   }
 
   "{if names.size == 1 { "train" } else { "trains" }} {names.join(" and ")}"
