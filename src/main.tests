@@ -1009,3 +1009,62 @@ test "a name that two trains have moves the last to come, until that one leaves"
     No trouble in 10 events.
     """)
 }
+
+test "a report uses listed names in its steps, remarks and headlines" {
+  open_line = "track A B\nentry Up at A facing east as 101 103 105\nexit at B facing east"
+  expect interlock("check layout", open_line) == Run {
+    code: 1,
+    output: """
+      DANGER under both sets of rules: trains 101 and 103 collide in B
+        1. enter Up  # 101 arrives in A
+        2. move 101  # from A to B
+        3. enter Up  # 103 arrives in A
+        4. move 103  # from A to B
+
+      FAILED: 1 danger and 0 disagreements. Every reachable state was examined (4 states).
+      """,
+  }
+
+  with_red = """
+    track A B
+    entry Up at A facing east as 1A07 1A09
+    signal S at B facing west
+    train Red at B facing west
+    """
+  expect interlock("check layout", with_red) == Run {
+    code: 1,
+    output: """
+      DANGER under both sets of rules: trains Red and 1A07 collide in B
+        1. enter Up   # 1A07 arrives in A
+        2. move 1A07  # from A to B
+
+      FAILED: 1 danger and 0 disagreements. Every reachable state was examined (2 states).
+      """,
+  }
+}
+
+test "a report moves a train by its number only while a later train has its name" {
+  junction = """
+    track A B
+    signal H at A facing east
+    route In from H over B
+    entry Up at A facing east as 101
+    exit at A facing west
+    """
+  expect interlock("check layout", junction).output.starts_with("""
+    DANGER under both sets of rules: trains 101 and 101 collide in A
+      1. set In     # signal H clears
+      2. enter Up   # 101 arrives in A
+      3. move 101   # from A to B
+      4. move 101   # turns round in B
+      5. enter Up   # 101 arrives in A
+      6. move Up-1  # from B to A
+
+    """)
+  for it in replay_report(junction) { expect it.ending == [it.headline] }
+
+  following = "track A B\nentry Up at A facing east as 101\nexit at B facing east"
+  expect not interlock("check layout", following).output.contains("Up-")
+  expect replay_report(following).map(it => it.ending)
+    == [["DANGER under both sets of rules: trains 101 and 101 collide in B"]]
+}

@@ -52,12 +52,21 @@ pub fn Roster.order_for(self, junction: Layout, scene: Scene, event: Event) -> O
     :move(train) if train < junction.trains.size => :move(:own(train))
     :move(train) => {
       for arrival, place in @places {
-        if scene.trains[train] == place { return :move(:arrival(arrival)) }
+        if scene.trains[train] == place { return :move(@name_for(junction, arrival)) }
       }
 
       panic("each arrival has a name")
     }
   }
+}
+
+// A step has to replay, so it gives an arrival's number if its listed name would move another
+// train.
+fn Roster.name_for(self, junction: Layout, arrival: Arrival) -> Name {
+  claim @arrival_named(junction, result) == arrival
+
+  name = arrival.name(junction)
+  if @arrival_named(junction, name) == arrival { name } else { :arrival(arrival) }
 }
 
 // Notes an order that was granted. If it's a move, `to` is where that took the train.
