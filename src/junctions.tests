@@ -33,7 +33,8 @@ pub fn draw_open(seed: Int) -> Layout {
 pub fn draw_listed(seed: Int) -> Layout {
   var rng = random.new(seed), junction = draw_open(seed)
   for edit entry in junction.entries {
-    entry.timetable = List.filled_by(rng.between(0, 3), at => "{entry.name}T{at}")
+    size = if rng.chance(0.5) { 1 } else { rng.between(0, 3) }
+    entry.timetable = List.filled_by(size, at => "{entry.name}T{at}")
   }
 
   junction

@@ -1068,3 +1068,84 @@ test "a report moves a train by its number only while a later train has its name
   expect replay_report(following).map(it => it.ending)
     == [["DANGER under both sets of rules: trains 101 and 101 collide in B"]]
 }
+
+fn words_by_line(told: Str) -> List<List<Text>> {
+  told.lines().map(line => line.words().map(word => "{word}"))
+}
+
+// What a trainee would put for a word such as Up-3, by counting along the entry's list.
+fn by_timetable(junction: Layout, word: Str) -> Text {
+  (name, some(digits)) = word.cut('-') else return word
+  entry = junction.entries.first_where(it => it.name == name) else return word
+  number = digits.to_int() else return word
+  if entry.timetable.is_empty() { return word }
+  days = List.filled(number, entry.timetable).flat_map(day => day)
+  days[number - 1]
+}
+
+// Translates by hand what was printed for this junction without its lists.
+fn translated(junction: Layout, told: Str) -> List<List<Text>> {
+  var on_layout = List<Text>(), lines = List<List<Text>>()
+  for words in words_by_line(told) {
+    var line = words.map(word => by_timetable(junction, word))
+    if words.first() == "1." { on_layout.clear() }
+    if words is [_, "enter", _, "#", name, "arrives", ..] { on_layout.push(name) }
+    if words is [_, "move", name, "#", remark, ..] {
+      holder = on_layout.last_where(it => by_timetable(junction, it) == line[2])
+      if holder is some(other) and other != name { line[2] = name }
+      if remark == "leaves" { on_layout.retain(it => it != name) }
+    }
+
+    lines.push(line)
+  }
+
+  lines
+}
+
+test "adding lists to a random junction changes only the names, and its report still replays" {
+  set_time_limit(240s)
+  var renamed = 0, by_number = 0
+  for seed in 0..200 {
+    junction = junctions.draw_listed(seed)
+    plain = interlock("check layout", junctions.write(junctions.draw_open(seed)))
+    listed = interlock("check layout", junctions.write(junction))
+    expect listed.code == plain.code
+    expect words_by_line(listed.output) == translated(junction, plain.output)
+    for it in replay_report(junctions.write(junction)) { expect it.ending.has(it.headline) }
+
+    if listed.output != plain.output { renamed += 1 }
+    if listed.output.lines().any(line => moves_by_number(junction, line)) { by_number += 1 }
+  }
+
+  expect renamed >= 30 and by_number >= 5
+}
+
+fn moves_by_number(junction: Layout, line: Str) -> Bool {
+  junction.entries.any(it => not it.timetable.is_empty() and line.contains("move {it.name}-"))
+}
+
+test "in random traffic, a listed name moves the same train that its number would" {
+  set_time_limit(120s)
+  plain = open_loop()
+  listed = plain
+    .replace("FromWest at West facing east", "FromWest at West facing east as 101 103")
+    .replace("FromEast at East facing west", "FromEast at East facing west as 102")
+  junction = notation.parse(listed)
+  var choices = junction.routes.flat_map(it => ["set {it.name}", "cancel {it.name}"]) + ["move Red"]
+  for it in junction.entries {
+    choices.append(["enter {it.name}"] + List.filled_by(4, at => "move {it.name}-{at + 1}"))
+  }
+
+  var by_number = 0
+  for seed in 0..30 {
+    var rng = random.new(seed)
+    events = List.filled_by(500, _ => copy choices[rng.below(choices.size)]).join("\n")
+    expected = translated(junction, interlock("replay layout events", plain, events).output)
+    steps = expected[..500].map(words => words.join(" "))
+    result = interlock("replay layout events", listed, steps.join("\n"))
+    expect result.code == 0 and words_by_line(result.output) == expected
+    by_number += steps.count(step => moves_by_number(junction, step) and step.contains("# from"))
+  }
+
+  expect by_number >= 10
+}
