@@ -260,7 +260,19 @@ pub spec fn is_listed_as(junction: Layout, arrival: Arrival, listing: Listing) -
 pub spec fn arrival_meant(junction: Layout, earlier: Reading, name: Name) -> Arrival? {
   if name is :arrival(it) { return it }
   :listed(listing) = name else return none
-  earlier.places.keys().filter(it => is_listed_as(junction, it, listing)).max_by(it => it.number)
+  last_listed(junction, earlier.places.keys(), listing)
+}
+
+pub spec fn last_listed(junction: Layout, arrivals: [Arrival], listing: Listing) -> Arrival? {
+  claim if result is some(it) { arrivals.has(it) and is_listed_as(junction, it, listing) }
+  claim every other in arrivals {
+    if is_listed_as(junction, other, listing) { result is some(it) and other.number <= it.number }
+  }
+
+  last = arrivals.last() else return none
+  rival = last_listed(junction, arrivals[..arrivals.size - 1], listing)
+  if not is_listed_as(junction, last, listing) { return rival }
+  if rival is some(it) and it.number > last.number { it } else { last }
 }
 
 pub spec fn event_for(junction: Layout, earlier: Reading, scene: Scene, order: Order) -> Event? {

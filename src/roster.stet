@@ -1,6 +1,7 @@
 // Keeps track of which train has which name. A state knows an arrival only by where it stands, so
 // the names are put on as a sequence is played.
 import ./layout { EntryId, Layout, Place, RouteId, SectionId }
+import ./meaning { Reading }
 import ./naming { Arrival, Name }
 import ./railroad { Event }
 import ./safety { Scene }
@@ -21,6 +22,12 @@ pub fn Roster.count_at(self, entry: EntryId) -> Size { @counts.get(entry) else 0
 // Returns the arrival that a name stands for now. If a listed name has come round while an earlier
 // train still has it, it stands for the one that came last.
 pub fn Roster.arrival_named(self, junction: Layout, name: Name) -> Arrival? {
+  claim every reading: Reading {
+    if every arrival: Arrival { @places.get(arrival) == reading.places.get(arrival) } {
+      result == meaning.arrival_meant(junction, reading, name)
+    }
+  }
+
   match name {
     :arrival(arrival) => arrival
     :listed(_) => @places.keys().filter(it => it.name(junction) == name).max_by(it => it.number)
