@@ -64,6 +64,27 @@ Unless a signal holds it, it leaves against the traffic, which is a danger.
 In a count of states, an arrival is only its section and facing. The layout's own trains are told
 apart.
 
+## Timetable names
+An entry's line may end with `as` and one or more names, as in
+`entry Up at West facing east as 101 103 105`. The first train to arrive there in a sequence is 101,
+the second is 103, and after the last name the list begins again. A refused `enter` uses no name.
+Only the names change: the verdict, the troubles and the count of states are the same.
+
+```text
+  1. enter Up  # 101 arrives in West
+  2. move 101  # from West to East
+```
+
+A replay takes these names, and refuses the move of a listed train that isn't on the layout. It
+still takes Up-1 for the first arrival, and so on, and prints each step with the name it was given.
+
+A name may come round while an earlier train that has it is still on the layout. Then both are
+called 101, and `move 101` moves the one that came last. A report moves the other by its number, as
+in `move Up-1`, so that the sequence replays. A longer list makes that rarer.
+
+A name can be listed only once in a layout. It can't be one that a `train` line has, or one such as
+Down-1, where Down is any entry.
+
 ## Untested routes
 A route is **tested** if some sequence of events sets it, and a move then releases it. Canceling
 doesn't count. A pass first names each route that isn't tested, in the order of the `route` lines,
@@ -104,6 +125,7 @@ without `#`, `=` or a character that can't be seen, such as a no-break space.
 | `crossing XU XD` | The sections cross on a diamond, so trains in both collide |
 | `undetected P1` | The section's track circuit is dead, so the rules always see it as clear |
 | `entry Up at West facing east` | Trains may arrive there, by the end behind them, which can't join track |
+| `entry Up at West facing east as 101 103` | The same, and its trains take these names in turn |
 | `exit at East facing east` | A train that's there and faces that way may leave. That end can't join track, or have a signal |
 | `signal W at West facing east` | Holds a train that's there and faces that way, until a route is set |
 | `route In from W over P1 Main P1=normal` | The sections that a route locks, in order, and the switches that it sets |
@@ -148,7 +170,8 @@ answer to the same question**.
   A danger that's found under both sets of rules may stand for the same one under either alone.
 - Each sequence that's found causes its trouble, and no shorter one does, even if the search was
   cut short. Every replay of those events, with those train names, ends in that trouble. There the
-  Nth train to come by an entry has number N, and keeps it as it moves.
+  Nth train to come by an entry has number N, and keeps it as it moves. It also has the Nth name of
+  the entry's list, counting round, and that name moves the last to come of the trains that have it.
 - A pass finds every route that no sequence of events tests, and no other, each with the first
   reason that's true of it. They come once each, in the layout's order, and no other verdict has
   any. A route counts as set or released by the new rules' locks, since the old can't be read.
@@ -184,6 +207,8 @@ These hold even if it doesn't.
   their printed sequences replay.
 - Which names a headline or a remark gives, and that states which differ only in their arrivals'
   names count as one.
+- That a report's step gives a listed name wherever that moves the right train, and that adding `as`
+  changes only the names. Reports on random junctions are compared with and without it.
 - That a signal or a shortage of memory stops a search, and nothing else does. That its sequences
   pass the check above, and so that a safe layout does pass.
 
