@@ -154,45 +154,48 @@ against it. A **disagreement** is a request that only one set of rules grants. T
 on alone, to show where it leads.
 
 ## What's proved
-The proofs start from the layout as it was read, and end at the findings, the untested routes
-and the exit code. src/meaning.stet says what an event does, and the claims on `survey` in
-src/checker.stet use that. They don't say that a run ends, or that it doesn't crash.
+The proofs start from the layout as it was read, and end at the troubles, the untested routes and
+the exit code. So they don't cover reading a file or printing a report, and they keep to the limits
+of a check, above. They don't say that a run ends, or that it doesn't crash. src/meaning.stet says
+what an event does, and the main claims are on `survey` in src/checker.stet.
 
 These hold whatever the Rust module answers, right or wrong, **as long as it always gives the same
-answer to the same question**.
-- An event happens exactly when a set of rules that's in charge grants it. Just the detected
-  trains occupy a section for the rules, though they're asked about every train's move. The event
-  adds or moves just its own train, or moves just its own switches, all of them.
-- The verdict is a pass only if no sequence of events, of any length and with any number of
-  arrivals, leads to a danger or a disagreement. There an arrival is known only by its place, so the
-  module is always shown the arrivals' sections in the same order, whichever came first.
+answer to the same question**. It's never told the trains' names, or which arrival came first.
+- A layout passes only if no sequence of events leads to a danger or a disagreement, however long
+  it is and however many trains arrive.
 - A search that finishes finds every trouble that any sequence causes, whichever rules allowed it.
-  A danger that's found under both sets of rules may stand for the same one under either alone.
+  A danger that's found under both sets of rules may not be listed again for one set alone.
 - Each sequence that's found causes its trouble, and no shorter one does, even if the search was
-  cut short. Every replay of those events, with those train names, ends in that trouble. There the
-  Nth train to come by an entry has number N, and keeps it as it moves. It also has the Nth name of
-  the entry's list, counting round, and that name moves the last to come of the trains that have it.
-- A pass finds every route that no sequence of events tests, and no other, each with the first
-  reason that's true of it. They come once each, in the layout's order, and no other verdict has
-  any. A route counts as set or released by the new rules' locks, since the old can't be read.
+  cut short. Every replay of it ends in that trouble.
+- An event happens exactly when a set of rules that's still in charge grants it. It adds or moves
+  just its own train, or sets all of its own switches and no others.
+- The rules are asked about every train's move, but see an `undetected` section as clear.
+- In a replay where no event is refused, `move Up-2` moves the second train that came by Up. A
+  listed name moves the train that the list gave it to, or the last to come if several that have
+  it are on the layout.
+- A pass finds every untested route and no other, each with the first reason that's true of it.
+  They come once each, in the layout's order, and no other verdict has any. This goes by the new
+  rules' locks, since the old module's can't be read.
 - For each route that a pass doesn't name, some train can move on from its signal, and some train
-  can make a move that ends in its last section.
+  can make a move that ends in its last section. That needn't be the same train.
 
-These hold even if it doesn't.
-- A step that's granted has a danger exactly when trains collide, a switch moves under one, or the
+These hold even if the module's answers vary.
+- An event that's granted is a danger exactly when trains collide, a switch moves under one, or the
   train that moved left the track or went against the traffic.
-- A step adds a train only at an entry, and one that takes a train off other than by an exit has a
-  danger. Between steps no train is lost, added or moved.
-- The verdict is a pass only if every state that was found was examined. A search that was cut short
-  and found nothing is unfinished. States are left over only if `--max-states` was reached, or the
-  check for a signal or a shortage of memory said to stop.
+- A train appears only at an entry, and it's a danger if one disappears other than by an exit.
+  Between events no train is lost, added or moved.
+- A layout passes only if every state that was found was examined. A search that was cut short and
+  found nothing is unfinished. It's cut short only at `--max-states`, or when the check for an
+  interruption, such as Ctrl-C, or for a shortage of memory says to stop.
 - Once its command line is accepted, `check` exits with 0, 1 or 3 only for the verdict that the
-  table of exit codes gives, on the layout that it was given.
-- The new rules grant just what the table above says, and keep a route locked until it's canceled
-  or released. They also refuse a route that wants a held switch the other way, however that lies.
-- In every state that a search or a replay reaches, the new rules have no two routes locked that
-  share a signal or a section, cross, or want a switch both ways. They never set a route into a
-  train that they're shown, or move a switch that they've locked or that has a detected train.
+  table of exit codes gives.
+- The new rules grant just what the table of events says, and keep a route locked until it's
+  canceled or released.
+- In a search or a replay, the new rules never have two routes locked that share a signal or a
+  section, cross, or want a switch both ways. They never set a route into a train that they can see.
+- The new rules never move a switch that they can see a train on, or that a set route holds.
+  **A route holds only the switches that its line sets**, as with `P1=normal`. One that it merely
+  runs over can still be thrown, and that's a trouble only if a danger can follow.
 
 ## What's checked on every run
 - Each sequence is replayed from the start before it's shown, by its trains' names. Every event has
@@ -205,12 +208,13 @@ These hold even if it doesn't.
 - Reading the command line, a layout or a list of events, the wording and the order of a report, and
   the exit code of `replay`. Junctions that are drawn at random read back as they were written, and
   their printed sequences replay.
+- What a replay does after a refused event, such as that a refused `enter` uses no name.
 - Which names a headline or a remark gives, and that states which differ only in their arrivals'
   names count as one.
 - That a report's step gives a listed name wherever that moves the right train, and that adding `as`
   changes only the names. Reports on random junctions are compared with and without it.
-- That a signal or a shortage of memory stops a search, and nothing else does. That its sequences
-  pass the check above, and so that a safe layout does pass.
+- That an interruption or a shortage of memory stops a search, and nothing else does.
+- That a safe layout does pass, and that a search's sequences pass the replay check above.
 
 The whole checker, with the real Rust module, is also compared with a separate plain model, for its
 troubles and its untested routes. That's done on the samples, on a fork with random faults, and on
