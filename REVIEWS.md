@@ -56,3 +56,53 @@ The program does each of these by design, but each could hurt a user.
    misspelled file name, `replay` prints "No trouble in 0 events", and the pipeline exits with 0.
 6. **Should a report's replays keep to the memory limit?** Two trains that face each other on a line
    of 300 sections took 117 MB under `STET_MEMORY=64M`. A hard limit could lose that report.
+
+## 2027-01-06, at 9ff7730 (a second look at the same code)
+No new bug was found. The bug above is still open.
+
+### What was tried
+- About 5,300 layouts against a new separate model, which isn't committed. Three quarters were the
+  samples with up to three changes, such as a lost word or an added entry, and the rest were circular
+  lines of up to 13 sections. Each had its lines shuffled. The verdicts, counts of states, troubles,
+  shortest lengths and untested routes all matched, and every report replayed to the same steps and
+  headlines. About 5,400 more were refused with exit code 2, and none crashed.
+- The command line: `--max-states` at 0, at just the number of states and at one less, and with bad
+  values. A layout given by a link, a pipe or a name that isn't UTF-8, and the program run by a link.
+- Text that resembles a layout: comments that begin with `//` or `--`, joined lines, track written
+  backwards, two samples in one file, NULs, escape codes, and a report read as a layout or as events.
+- `nohup`, a real CPU limit, closed standard streams, 30 checks at once, and the memory limit on
+  layouts of up to 5,000 sections. A soft CPU limit gives a report. A plain `ulimit -t` is a hard one
+  too, so the system kills the check with none.
+- Yards of up to nine roads (272,256 states in 6 s), a replay of a million events (7 s), and one of
+  45,150 events with up to 300 trains on the line at once (17 s).
+
+### For the owner to decide
+README.md or NOTES.md allows each of these, but each could hurt a user. They follow the six above.
+
+7. **Should `#` begin a comment in the middle of a word?** Tracks are often numbered that way. The
+   first line here is read as `track West Road`, so two trains that face each other get PASSED, with
+   exit code 0. With `Road1`, there are 3 dangers.
+
+       track West Road#1 East
+       track East Far
+       train X at West facing east
+       train Y at East facing west
+
+8. **Should a route that no train can follow pass as tested?** No track leads from S to D, yet this
+   passes with no remark, since Y's move into D releases R. Without Y, R is named as untested.
+
+       track A B
+       track C D
+       signal S at A facing east
+       signal T at B facing west
+       route R from S over D
+       train X at A facing east
+       train Y at C facing east
+
+9. **Should a junction that can lock up for good pass unremarked?** Take samples/passing-loop.txt
+   without its trains, and make both ends entries and exits. It passes. Yet once two eastbound trains
+   stand in Main and Loop, a westbound one may arrive in East, and none of the three can ever move.
+   NOTES.md says that stuck trains aren't a trouble, but README.md's limits of a check don't.
+10. **Should a replay's last line count its refusals?** On samples/short-route.txt, `move Red` twice
+    is refused twice, and ends with "No trouble in 2 events" and exit code 0. So a saved sequence that
+    no longer gets started looks mended to a script, or to someone who reads only that line.
