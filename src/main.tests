@@ -1149,3 +1149,21 @@ test "in random traffic, a listed name moves the same train that its number woul
 
   expect by_number >= 10
 }
+
+test "a # inside a name is refused, and doesn't cut the track" {
+  junction = """
+    track East Far
+    track West Road#1 East
+    train X at West facing east
+    train Y at East facing west
+    """
+  result = interlock("check layout", junction)
+  expect result.code == 2 and result.output.starts_with("interlock: layout:2: a comment can")
+  expect interlock("check layout", junction.replace("#", "")).output.contains("FAILED: 3 dangers")
+}
+
+test "a # inside an event is refused, and doesn't move another train" {
+  events = "set In #first\nmove Red#2\n"
+  result = interlock("replay layout events", samples.text("short-route"), events)
+  expect result.code == 2 and result.output.starts_with("interlock: events:2: a comment can")
+}
