@@ -115,8 +115,12 @@ layout may have few trains on purpose. A report that's FAILED or UNFINISHED has 
   has passed its signal. So a route can count as tested though its own train never gets there.
 
 ## Layouts
-Lines may come in any order, and end with LF or CR LF. `#` begins a comment. A name is any word
-without `#`, `=` or a character that can't be seen, such as a no-break space.
+Lines may come in any order, and end with LF or CR LF. `#` begins a comment at the start of a line,
+or after a space or a tab. If a line's first `#` is anywhere else, as in `Road#1`, that's a mistake,
+in a layout or a list of events. **`Road #1` still begins a comment**, so the rest of that line isn't
+read, and the track may be cut there with no remark.
+
+A name is any word without `#`, `=` or a character that can't be seen, such as a no-break space.
 
 | Line | Meaning |
 |-|-|

@@ -28,7 +28,13 @@ pub fn split(text: Str) -> List<Line> {
       }
     }
 
-    (content, _) = line.cut('#')
+    // A # in a word would drop the rest of the line, where a reader sees no comment.
+    (content, comment) = line.cut('#')
+    if comment is not none and content.bytes.last() is some(last) and last is not ' ' | '\t' {
+      message = "a comment can begin only at the start of a line, or after a space or a tab"
+      fail Mistake { line: index + 1, message: "{message}, so # can't be part of a word" }
+    }
+
     var words = List<Text>()
     for word in content.words() { words.push(word) }
     if not words.is_empty() { found.push(Line { number: index + 1, words }) }
