@@ -1167,3 +1167,88 @@ test "a # inside an event is refused, and doesn't move another train" {
   result = interlock("replay layout events", samples.text("short-route"), events)
   expect result.code == 2 and result.output.starts_with("interlock: events:2: a comment can")
 }
+
+test "a pass names a switch that a route runs over and doesn't set" {
+  junction = samples.text("double-junction").replace("PD XD Down2     PD=normal", "PD XD Down2")
+  result = interlock("check layout", junction)
+  expect result.code == 0 and result.output.starts_with("""
+    UNLOCKED: route DownMain-E runs over switch PD, and doesn't set it
+
+    PASSED: no danger and no disagreement, but 1 route leaves a switch unlocked. Every reachable
+    """)
+}
+
+const loose_fork = """
+  #Road#1 is the main line
+  track A P B #see plan#4
+  track P C\t# the branch
+  switch P normal B reverse C
+  signal S at A facing east
+  signal T at B facing west
+  signal U at C facing west
+  route R from S over P B
+  train X at A facing east
+  """
+
+test "an unlocked switch is named by a pass, and not by an unfinished search" {
+  expect interlock("check layout", loose_fork) == Run {
+    code: 0,
+    output: """
+      UNLOCKED: route R runs over switch P, and doesn't set it
+
+      PASSED: no danger and no disagreement, but 1 route leaves a switch unlocked. Every reachable state was examined (14 states).
+      """,
+  }
+
+  expect interlock("check layout --max-states 13", loose_fork) == Run {
+    code: 3,
+    output: "UNFINISHED: no trouble so far. The search is unfinished: it examined 13 states, and left at least 1.",
+  }
+}
+
+test "a failure names no unlocked switch" {
+  junction = loose_fork.replace("over P B", "over P") + "\ntrain Y at B facing west"
+  expect interlock("check layout", junction) == Run {
+    code: 1,
+    output: """
+      DANGER under both sets of rules: trains X and Y collide in B
+        1. set R   # signal S clears
+        2. move X  # from A to P
+        3. move X  # from P to B
+
+      FAILED: 1 danger and 0 disagreements. Every reachable state was examined (14 states).
+      """,
+  }
+}
+
+test "unlocked switches come in the routes' order before untested routes, and routes are counted" {
+  junction = """
+    track Yard P1 P2 Shed
+    track P1 Siding
+    track P2 Dock
+    switch P2 normal Shed reverse Dock
+    switch P1 normal P2 reverse Siding
+    signal Y at Yard facing east
+    signal H at Shed facing west
+    signal D at Dock facing west
+    signal S at Siding facing west
+    route To-Shed from Y over P1 P2 Shed
+    route To-Dock from Y over P1 P2 Dock P2=reverse
+    conflict To-Shed with To-Dock
+    track Spur Stub
+    signal Z at Spur facing east
+    route Spur-Out from Z over Stub
+    train Shunter at Yard facing east
+    """
+  expect interlock("check layout", junction) == Run {
+    code: 0,
+    output: """
+      UNLOCKED: route To-Shed runs over switch P1, and doesn't set it
+      UNLOCKED: route To-Shed runs over switch P2, and doesn't set it
+      UNLOCKED: route To-Dock runs over switch P1, and doesn't set it
+      UNTESTED: no train passes the signal on route Spur-Out
+
+      PASSED: no danger and no disagreement, but 2 routes leave a switch unlocked and 1 route is untested. Every reachable state was examined (140 states).
+      """,
+  }
+}
