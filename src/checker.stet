@@ -4,7 +4,7 @@ part proofs/checker, proofs/untested
 import runtime
 import tasks
 import ./coverage { Coverage, Milestone, Untested }
-import ./layout { Layout, Place, Route, RouteId, SectionId }
+import ./layout { Layout, Place, Route, RouteId, SectionId, Unlocked }
 import ./meaning { answers_as, Behavior, can_meet, causes, orders_cause }
 import ./railroad { all_events, Event, Railroad, State, Step, Trouble }
 import ./replay { Turn }
@@ -19,6 +19,7 @@ pub data Survey {
   findings: List<Finding>,  // The shortest come first.
   examined: Size,
   unexamined: Size,  // These states were found, but the search was cut short before their turn.
+  unlocked: List<Unlocked>,  // Only a pass has any.
   untested: List<Untested>,  // Only a pass has any, since no other search can tell.
 }
 
@@ -108,6 +109,27 @@ pub fn survey(railroad: Railroad, max_states: Size? = none) -> Survey {
     }
   }
 
+  // A pass names each switch that a route runs over and doesn't set, and no other.
+  claim if succeeds and result.verdict() != :passed { result.unlocked.is_empty() }
+  claim if succeeds and result.verdict() == :passed {
+    names_unlocked(railroad.junction, result.unlocked)
+  }
+
+  // The harm, told with no word of settings: a pass that's silent on a switch that can move inside
+  // a route that's set.
+  claim every behavior: Behavior {
+    if succeeds and result.verdict() == :passed {
+      every id, route in railroad.junction.routes {
+        every section in route.sections {
+          if meaning.is_event(railroad.junction, :throw(section)) {
+            result.unlocked.has(Unlocked { route: id, switch: section })
+              or lies_still(railroad.junction, behavior, id, section)
+          }
+        }
+      }
+    }
+  }
+
   found = explore(railroad, max_states)
   var findings = List<Finding>()
   for trouble, sighting in found.sightings {
@@ -154,7 +176,7 @@ pub fn survey(railroad: Railroad, max_states: Size? = none) -> Survey {
 
   examined = found.search.examined
   unexamined = found.search.links.size - examined
-  var outcome = Survey { findings, examined, unexamined, untested: [] }
+  var outcome = Survey { findings, examined, unexamined, unlocked: [], untested: [] }
   if outcome.verdict() == :passed {
     outcome.untested = found.coverage.untested(railroad.junction)
   }
@@ -243,6 +265,35 @@ spec fn can_move(junction: Layout, behavior: Behavior, from: Place, to: SectionI
           and meaning.state_after(junction, behavior, state, :move(train)) is some(after)
           and after.scene.place_of(train)?.section == to
       }
+  }
+}
+
+spec fn names_unlocked(junction: Layout, unlocked: [Unlocked]) -> Bool {
+  every it: Unlocked {
+    unlocked.has(it)
+      == (junction.routes.get(it.route) is some(route)
+        and route.sections.has(it.switch)
+        and meaning.is_event(junction, :throw(it.switch))
+        and every setting in route.settings { setting.switch != it.switch })
+  }
+}
+
+// While the route is set, nothing that the new rules grant moves the switch.
+spec fn lies_still(
+  junction: Layout,
+  behavior: Behavior,
+  route: RouteId,
+  switch: SectionId,
+) -> Bool {
+  every state: State {
+    every event: Event {
+      if state.locks is some(locks)
+          and locks.stages.get(route) is some(:cleared | :in_use)
+          and meaning.state_after(junction, behavior, state, event) is some(after)
+          and after.locks is not none {
+        after.scene.positions.get(switch) == state.scene.positions.get(switch)
+      }
+    }
   }
 }
 

@@ -41,6 +41,9 @@ pub data Route {
   conflicts: List<RouteId> = [],  // Only the old rules read these.
 }
 
+// A switch that a route lists among its sections and doesn't set. No rules hold it for that route.
+pub data Unlocked { route: RouteId, switch: SectionId }
+
 pub data Layout {
   sections: List<Section> = [],
   crossings: List<(SectionId, SectionId)> = [],

@@ -1252,3 +1252,44 @@ test "unlocked switches come in the routes' order before untested routes, and ro
       """,
   }
 }
+
+// Asks the rules themselves which of a route's switches can be thrown once it's set. The trains are
+// taken away, since one would hold a switch too. Returns the line that a pass should have for each.
+fn movable_switches(junction: Layout, route: layout.Route) -> List<Text> {
+  empty = junctions.write(Layout { ..junction, trains: [] }) + "\ntrack Z\ntrain Z at Z facing east"
+  route.sections.map(id => junction.sections[id]).filter_map(section => {
+    events = "set {route.name}\nthrow {section.name}"
+    told = interlock("replay layout events", empty, events).output
+    if not told.contains("# {section.name} moves to") { return none }
+    "UNLOCKED: route {route.name} runs over switch {section.name}, and doesn't set it"
+  })
+}
+
+test "a pass of a random junction names just the switches that can move inside a set route" {
+  set_time_limit(240s)
+  var silent = 0, named = 0, several = 0
+  for seed in 0..400 {
+    var rng = random.new(seed), junction = junctions.draw(seed)
+    junction.trains.truncate(1)
+    for edit route in junction.routes { route.settings.retain(_ => rng.chance(0.7)) }
+    result = interlock("check layout", junctions.write(junction))
+    if result.code != 0 {
+      expect not result.output.lower_ascii().contains("unlocked")
+      continue
+    }
+
+    by_route = junction.routes.map(route => movable_switches(junction, route))
+    expected = by_route.flat_map(lines => lines)
+    told = result.output.lines().map(line => "{line}")
+    expect told.filter(line => line.starts_with("UNLOCKED")) == expected
+    expect told[..expected.size] == expected
+
+    routes = by_route.count(lines => not lines.is_empty())
+    expect result.output.contains(" a switch unlocked") == (routes > 0)
+    expect routes == 0 or result.output.contains("but {routes} route")
+    if routes == 0 { silent += 1 } else { named += 1 }
+    if expected.size > routes { several += 1 }
+  }
+
+  expect silent >= 5 and named >= 5 and several >= 1
+}
