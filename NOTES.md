@@ -26,6 +26,9 @@
 11. A train appears only at an entry, and any that disappears other than by an exit is reported.
 12. Adding `as` to a layout changes no verdict, exit code, count of states or trouble.
 13. No part of a word is ever dropped as a comment, in a layout or a list of events.
+14. A pass names every switch that a route lists among its sections and doesn't set, and no other.
+15. Naming those switches never changes a verdict, an exit code, the troubles, the untested routes
+    or the count of states.
 
 ## Other rules
 - Each trouble is shown once, by one of its shortest sequences, and shorter ones come first. The

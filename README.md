@@ -85,9 +85,22 @@ in `move Up-1`, so that the sequence replays. A longer list makes that rarer.
 A name can be listed only once in a layout. It can't be one that a `train` line has, or one such as
 Down-1, where Down is any entry.
 
+## Unlocked switches
+A route holds only the switches that its line sets, as with `PD=normal`. One that it lists among its
+sections and doesn't set can still be thrown while the route is set, which sends the train another
+way. That's a trouble only if a danger can follow, so a pass names each such switch.
+
+```text
+UNLOCKED: route DownMain-E runs over switch PD, and doesn't set it
+```
+
+These lines come first, in the order of the `route` lines and then of each route's sections. The
+summary counts the routes, as in "but 1 route leaves a switch unlocked". The exit code is still 0.
+A report that's FAILED or UNFINISHED has no such lines.
+
 ## Untested routes
 A route is **tested** if some sequence of events sets it, and a move then releases it. Canceling
-doesn't count. A pass first names each route that isn't tested, in the order of the `route` lines,
+doesn't count. A pass names each route that isn't tested, in the order of the `route` lines,
 by the first of these that's true of it, and its summary counts them.
 
 ```text
@@ -102,6 +115,8 @@ layout may have few trains on purpose. A report that's FAILED or UNFINISHED has 
 ## Limits of a check
 - Only routes are counted as untested, so a cut in track that no route uses can still pass
   unremarked.
+- A switch is named as unlocked only if the route lists it. One that the route's line leaves out
+  altogether isn't named, even if its train has to run over it.
 - A pass covers the trains that the layout gives, and any traffic by its entries. An end that isn't
   marked is still a buffer, so no train comes from there.
 - Nothing beyond an open end is checked. An exit always has room, and a train that has left never
@@ -158,10 +173,10 @@ against it. A **disagreement** is a request that only one set of rules grants. T
 on alone, to show where it leads.
 
 ## What's proved
-The proofs start from the layout as it was read, and end at the troubles, the untested routes and
-the exit code. So they don't cover reading a file or printing a report, and they keep to the limits
-of a check, above. They don't say that a run ends, or that it doesn't crash. src/meaning.stet says
-what an event does, and the main claims are on `survey` in src/checker.stet.
+The proofs start from the layout as it was read, and end at the troubles, the unlocked switches, the
+untested routes and the exit code. So they don't cover reading a file or printing a report, and they
+keep to the limits of a check, above. They don't say that a run ends, or that it doesn't crash.
+src/meaning.stet says what an event does, and the main claims are on `survey` in src/checker.stet.
 
 These hold whatever the Rust module answers, right or wrong, **as long as it always gives the same
 answer to the same question**. It's never told the trains' names, or which arrival came first.
@@ -199,7 +214,9 @@ These hold even if the module's answers vary.
   section, cross, or want a switch both ways. They never set a route into a train that they can see.
 - The new rules never move a switch that they can see a train on, or that a set route holds.
   **A route holds only the switches that its line sets**, as with `P1=normal`. One that it merely
-  runs over can still be thrown, and that's a trouble only if a danger can follow.
+  runs over can still be thrown.
+- A pass finds every switch that a route lists among its sections and doesn't set, and no other. No
+  other verdict has any. The new rules never move the route's other switches while it's set.
 
 ## What's checked on every run
 - Each sequence is replayed from the start before it's shown, by its trains' names. Every event has

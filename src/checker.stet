@@ -112,7 +112,7 @@ pub fn survey(railroad: Railroad, max_states: Size? = none) -> Survey {
   // A pass names each switch that a route runs over and doesn't set, and no other.
   claim if succeeds and result.verdict() != :passed { result.unlocked.is_empty() }
   claim if succeeds and result.verdict() == :passed {
-    names_unlocked(railroad.junction, result.unlocked)
+    every it: Unlocked { result.unlocked.has(it) == railroad.junction.is_unlocked(it) }
   }
 
   // The harm, told with no word of settings: a pass that's silent on a switch that can move inside
@@ -178,6 +178,7 @@ pub fn survey(railroad: Railroad, max_states: Size? = none) -> Survey {
   unexamined = found.search.links.size - examined
   var outcome = Survey { findings, examined, unexamined, unlocked: [], untested: [] }
   if outcome.verdict() == :passed {
+    outcome.unlocked = railroad.junction.unlocked_switches()
     outcome.untested = found.coverage.untested(railroad.junction)
   }
 
@@ -265,16 +266,6 @@ spec fn can_move(junction: Layout, behavior: Behavior, from: Place, to: SectionI
           and meaning.state_after(junction, behavior, state, :move(train)) is some(after)
           and after.scene.place_of(train)?.section == to
       }
-  }
-}
-
-spec fn names_unlocked(junction: Layout, unlocked: [Unlocked]) -> Bool {
-  every it: Unlocked {
-    unlocked.has(it)
-      == (junction.routes.get(it.route) is some(route)
-        and route.sections.has(it.switch)
-        and meaning.is_event(junction, :throw(it.switch))
-        and every setting in route.settings { setting.switch != it.switch })
   }
 }
 

@@ -85,3 +85,35 @@ pub fn Layout.fouls(self, a: SectionId, b: SectionId) -> Bool {
 
   a == b or @crossings.has((a, b)) or @crossings.has((b, a))
 }
+
+// These are in the order of the routes, and then of each route's sections.
+pub fn Layout.unlocked_switches(self) -> List<Unlocked> {
+  claim every it: Unlocked { result.has(it) == @is_unlocked(it) }
+
+  var found = List<Unlocked>()
+  for id, route in @routes {
+    invariant every it: Unlocked { found.has(it) == (@is_unlocked(it) and it.route < id) }
+
+    for at, section in route.sections {
+      invariant every it: Unlocked {
+        found.has(it)
+          == (@is_unlocked(it)
+            and (it.route < id or (it.route == id and route.sections[..at].has(it.switch))))
+      }
+
+      if @sections[section].is_switch() and not route.settings.any(it => it.switch == section) {
+        found.push(Unlocked { route: id, switch: section })
+      }
+    }
+  }
+
+  found
+}
+
+pub spec fn Layout.is_unlocked(self, it: Unlocked) -> Bool {
+  @routes.get(it.route) is some(route)
+    and route.sections.has(it.switch)
+    and @sections.get(it.switch) is some(section)
+    and (section.west is :fork(_, _) or section.east is :fork(_, _))
+    and every setting in route.settings { setting.switch != it.switch }
+}

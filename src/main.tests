@@ -240,7 +240,7 @@ fn replay_report(junction: Str) -> List<Retelling> {
   report = interlock("check layout", junction)
   blocks = report.output.split_text("\n\n").map(block => "{block}")
   if report.code == 0 and blocks.size == 2 {
-    expect blocks[0].lines().all(line => line.starts_with("UNTESTED: "))
+    expect blocks[0].lines().all(line => line.cut_text(": ").0 is "UNLOCKED" | "UNTESTED")
     return []
   }
 

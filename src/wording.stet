@@ -2,7 +2,7 @@
 import unicode
 import ./checker { Survey }
 import ./coverage { Untested }
-import ./layout { Layout, Place, SectionId }
+import ./layout { Layout, Place, SectionId, Unlocked }
 import ./naming { Arrival }
 import ./railroad { Rules, Trouble }
 import ./replay { Turn }
@@ -17,10 +17,17 @@ pub fn check_report(junction: Layout, survey: Survey) -> List<Text> {
     report.push("")
   }
 
+  for unlocked in survey.unlocked { report.push(unlocked_line(junction, unlocked)) }
   for untested in survey.untested { report.push(untested_line(junction, untested)) }
-  if not survey.untested.is_empty() { report.push("") }
+  if not survey.unlocked.is_empty() or not survey.untested.is_empty() { report.push("") }
   report.push(summary(survey))
   report
+}
+
+fn unlocked_line(junction: Layout, unlocked: Unlocked) -> Text {
+  name = junction.routes[unlocked.route].name
+  switch = section_name(junction, unlocked.switch)
+  "UNLOCKED: route {name} runs over switch {switch}, and doesn't set it"
 }
 
 fn untested_line(junction: Layout, untested: Untested) -> Text {
@@ -47,14 +54,25 @@ fn summary(survey: Survey) -> Text {
   }
 
   match survey.verdict() {
-    :passed if survey.untested.is_empty() => "PASSED: no danger and no disagreement. {extent}"
-    :passed => {
-      routes = survey.untested.size.with_noun("route is", "routes are")
-      "PASSED: no danger and no disagreement, but {routes} untested. {extent}"
-    }
+    :passed => "PASSED: no danger and no disagreement{caveats(survey)}. {extent}"
     :failed => "FAILED: {found}. {extent}"
     :unfinished => "UNFINISHED: no trouble so far. {extent}"
   }
+}
+
+// Counts the routes that a pass has named, if there are any.
+fn caveats(survey: Survey) -> Text {
+  var parts = List<Text>()
+  if not survey.unlocked.is_empty() {
+    routes = Set.of(survey.unlocked.map(it => it.route))
+    parts.push("{routes.size.with_noun("route leaves", "routes leave")} a switch unlocked")
+  }
+
+  if not survey.untested.is_empty() {
+    parts.push("{survey.untested.size.with_noun("route is", "routes are")} untested")
+  }
+
+  if parts.is_empty() { "" } else { ", but {parts.join(" and ")}" }
 }
 
 // `unplayed` is the number of events that came after a danger.

@@ -74,6 +74,16 @@ expect_text 'but 2,000 routes are untested'
 seq -f 'UNTESTED: route R%g can never be set' 2000 > expected
 grep UNTESTED out | cmp - expected
 
+# The same, but each route also runs over a switch that it doesn't set.
+{
+  printf 'track A P B\ntrack P C\nswitch P normal B reverse C\n'
+  sed 's/over A$/over A P/' many-routes
+} > many-unlocked
+expect_exit 0 "$PROGRAM" check many-unlocked
+expect_text 'but 2,000 routes leave a switch unlocked and 2,000 routes are untested'
+seq -f "UNLOCKED: route R%g runs over switch P, and doesn't set it" 2000 > expected
+head -n 2000 out | cmp - expected
+
 # Neither of these can be finished. One has a danger near its start, and the other has none.
 separate_lines 9 > endless
 cat endless "$samples/short-route.txt" > faulty
