@@ -1293,3 +1293,18 @@ test "a pass of a random junction names just the switches that can move inside a
 
   expect silent >= 5 and named >= 5 and several >= 1
 }
+
+test "a blank character in a name is refused, and doesn't cut the track" {
+  (blank, code) = each(
+    ("\u{2800}", "2800"),
+    ("\u{1d159}", "1D159"),
+    ("\u{16fe4}", "16FE4"),
+    ("\u{13441}", "13441"),
+    ("\u{fff9}", "FFF9"),
+  )
+  junction = "track A B\ntrack B{blank} C\ntrain X at A facing east\ntrain Y at C facing west\n"
+  expect interlock("check layout", junction) == Run {
+    code: 2,
+    output: "interlock: layout:2: a name has the character U+{code}, which can't be seen",
+  }
+}
