@@ -109,10 +109,22 @@ test "a signal or a route that makes no sense is refused" {
   expect mistake_in(route + "P P=left") == "6: expected normal or reverse after P="
 }
 
+// These count as letters, marks or symbols, and only their descriptions say that they're empty.
+const drawn_blank = "\u{2800}\u{fffc}\u{13440}\u{13441}\u{13442}\u{16fe4}\u{1bc9d}\u{1d159}"
+
+// It has no width on a screen, and isn't drawn on a neighbor as an accent is. The letters that have
+// no width are the parts of Korean syllables.
+fn takes_no_room(c: Char) -> Bool {
+  unicode.char_width(c) == 0
+    and unicode.grapheme_count("B{c}1") == 3
+    and unicode.category(c) is not :other_letter | :unassigned
+}
+
 // What a reader would take a character for, if it's one that leaves no mark.
 fn seen_as(c: Char) -> Str? {
   if "\n\u{b}\u{c}\r\u{85}\u{2028}\u{2029}".chars.any(it => it == c) { return "\n" }
   if c.is_space() { return " " }
+  if takes_no_room(c) or drawn_blank.chars.any(it => it == c) { return "" }
   if unicode.is_default_ignorable(c) or c.is_unsafe_to_print() { "" } else { none }
 }
 
@@ -132,6 +144,47 @@ test "a blank or invisible character anywhere is refused, or is read as it looks
       expect_read_as_seen("{before}{c}{after}", "{before}{seen}{after}")
     }
   }
+}
+
+test "no kind of name can have a character that leaves no mark" {
+  set_time_limit(120s)
+  declarations = [
+    "track B NAME",
+    "signal NAME at B facing west",
+    "route NAME from S over P",
+    "entry NAME at A facing east",
+    "entry Up at A facing east as 101 NAME",
+    "train NAME at B facing west",
+  ]
+  for line in declarations { expect mistake_in(signal + line) == "none" }
+  for code in 0x80..=0x10ffff {
+    c = Char.of(u32(code)) else continue
+    if seen_as(c) is none or c.is_unsafe_to_print() { continue }
+    composed = unicode.nfc("{c}").char_list()[0]  // U+2000 is the same character as U+2002.
+    for line in declarations {
+      expect mistake_in(signal + line.replace("NAME", "D{c}"))
+        == "6: a name has the character {lines.code_point(composed)}, which can't be seen"
+    }
+  }
+}
+
+test "a name can have any other character but # and =" {
+  set_time_limit(120s)
+  for first in 0..0x110000 by 256 {
+    var name = "D"
+    for code in first..first + 256 {
+      c = Char.of(u32(code)) else continue
+      if seen_as(c) is none and c is not '#' | '=' { name.push_char(c) }
+    }
+
+    expect mistake_in("track B {name}") == "none"
+  }
+}
+
+test "a name may be in another alphabet, or have accents" {
+  name = each("Путь", "Γραμμή", "番線", "선로", "مَحَطَّة", "מְסִלָּה", "स्टेशन", "ផ្លូវ", "ที่", "Đường", "⠃⠗")
+  junction = parse("track A {name}\ntrack {unicode.nfd(name)} C\ntrain 1 at A facing east")
+  expect junction.sections.map(it => it.name) == ["A", unicode.nfc(name), "C"]
 }
 
 test "a letter names the same section, however it's composed" {
