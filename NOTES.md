@@ -29,6 +29,7 @@
 14. A pass names every switch that a route lists among its sections and doesn't set, and no other.
 15. Naming those switches never changes a verdict, an exit code, the troubles, the untested routes
     or the count of states.
+16. No name has a blank or invisible character, of the kinds that README.md lists.
 
 ## Other rules
 - Each trouble is shown once, by one of its shortest sequences, and shorter ones come first. The

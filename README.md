@@ -135,7 +135,19 @@ or after a space or a tab. If a line's first `#` is anywhere else, as in `Road#1
 in a layout or a list of events. **`Road #1` still begins a comment**, so the rest of that line isn't
 read, and the track may be cut there with no remark.
 
-A name is any word without `#`, `=` or a character that can't be seen, such as a no-break space.
+A name is any word without `#`, `=` or a character that can't be seen. It may be in any alphabet, and
+have accents. These characters are refused:
+- control characters, and every kind of space, such as a no-break space
+- those that Unicode says to draw as nothing by default, such as a zero-width space, a soft hyphen, a
+  variation selector or a Hangul filler
+- other format characters, such as U+FFF9 and U+13430, but for the few that are drawn, such as the
+  Arabic number sign
+- these blank letters, marks and symbols: U+2800, U+FFFC, U+13440 to U+13442, U+16FE4, U+1BC9D and
+  U+1D159
+
+No rule can catch everything. **Names that only look alike aren't caught**, such as a Latin `B` and a
+Cyrillic `В`, or `O` and `0`. They name different sections, so the track may be cut there with no
+remark. The same goes for any other character that your font happens to leave blank.
 
 | Line | Meaning |
 |-|-|

@@ -32,7 +32,7 @@ fn Names.declare(edit self, line: Line, name: Str) {
 
   // A track line declares its sections, so a name that only looks like another would cut the track.
   for c in name.chars {
-    if c.is_space() or unicode.is_default_ignorable(c) {
+    if is_unseen(c) {
       fail line.mistake("a name has the character {lines.code_point(c)}, which can't be seen")
     }
   }
@@ -44,6 +44,29 @@ fn Names.declare(edit self, line: Line, name: Str) {
   if not @known.add(name) {
     fail line.mistake("there's already {@article} {@kind} named {name}")
   }
+}
+
+// These are the few format characters that are drawn, such as the Arabic number sign, as ranges.
+const drawn_formats =
+  unicode.property_ranges("Prepended_Concatenation_Mark") else panic("Unicode has this property")
+
+fn is_unseen(c: Char) -> Bool {
+  if unicode.category(c) == :format {
+    return not drawn_formats.chunks(2).any(range => range[0] <= Int(c) <= range[1])
+  }
+
+  c.is_space() or unicode.is_default_ignorable(c) or is_blank_sign(c)
+}
+
+// Unicode counts these as letters, marks or symbols, and has no property that tells they're blank.
+table is_blank_sign(c: Char) -> Bool {
+  '\u{2800}'                => true  // Braille pattern blank
+  '\u{fffc}'                => true  // Object replacement character
+  '\u{13440}'..='\u{13442}' => true  // Egyptian mirror control, full blank and half blank
+  '\u{16fe4}'               => true  // Khitan small script filler
+  '\u{1bc9d}'               => true  // Duployan thick letter selector
+  '\u{1d159}'               => true  // Musical null notehead
+  else                      => false
 }
 
 fn Names.find(self, line: Line, name: Str) -> Size {
