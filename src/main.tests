@@ -1308,3 +1308,14 @@ test "a blank character in a name is refused, and doesn't cut the track" {
     output: "interlock: layout:2: a name has the character U+{code}, which can't be seen",
   }
 }
+
+test "a replay of no events is refused, even with comments or blank lines" {
+  events = each("", "\n", "# saved on Monday\n\n", "\u{feff} \t\r\n  # 1. set In")
+  expect interlock("replay layout events", samples.text("short-route"), events)
+    == Run { code: 2, output: "interlock: events: there are no events to replay" }
+}
+
+test "a pass has no events to replay" {
+  expect replay_whole_report(each(samples.text("crossover"), loose_fork, cut_short_of_platform))
+    == Run { code: 2, output: "interlock: events: there are no events to replay" }
+}

@@ -35,6 +35,12 @@ grep '^ ' out > events
 expect_exit 1 "$PROGRAM" replay "$samples/short-route.txt" < events
 expect_text 'trains Red and Blue collide in Platform'
 
+# README.md's pipeline mustn't succeed when the check never ran.
+expect_exit 2 sh -c '"$0" check misspelled | grep "^ " | "$0" replay "$1" > report' \
+  "$PROGRAM" "$samples/short-route.txt"
+expect_text 'standard input: there are no events'
+cmp report /dev/null
+
 # A pass whose report is lost mustn't exit as a pass.
 if [ -w /dev/full ]; then
   expect_exit 4 sh -c '"$0" check "$1" > /dev/full' "$PROGRAM" "$samples/crossover.txt"
