@@ -148,6 +148,9 @@ fn fixed_orders(junction: Layout) -> List<Order> {
 // Reads an order from each line. It may follow a number such as "3.", as it does in a report, and
 // then each "1." begins another sequence. There's always a sequence, though it may be empty.
 pub fn parse(junction: Layout, text: Str) -> List<List<Order>> {
+  // A replay of nothing would end as one with no trouble does.
+  claim if succeeds { result.size > 0 and every orders in result { orders.size > 0 } }
+
   known = Map.of(fixed_orders(junction), order => (spell(junction, order), order))
   var sequences = List<List<Order>>(), orders = List<Order>()
   for line in lines.split(text) {
