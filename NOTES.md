@@ -30,6 +30,7 @@
 15. Naming those switches never changes a verdict, an exit code, the troubles, the untested routes
     or the count of states.
 16. No name has a blank or invisible character, of the kinds that README.md lists.
+17. A replay of no events never succeeds.
 
 ## Other rules
 - Each trouble is shown once, by one of its shortest sequences, and shorter ones come first. The

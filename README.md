@@ -23,6 +23,9 @@ Each line that's numbered `1.` begins again from the start, so a whole report re
 
     tmp/main check samples/short-route.txt | grep '^ ' | tmp/main replay samples/short-route.txt
 
+Input that has no events is refused, with exit code 2. So that's how this pipeline ends if `check`
+gives no report, or one with no steps, such as a pass.
+
 Ctrl-C or `--max-states N` cuts a search short. It shows what it has found, and is called unfinished.
 The same happens at SIGTERM, SIGHUP or SIGXCPU, and once it has filled half of the memory limit.
 That's the machine's or the container's memory, unless you set one, as in `STET_MEMORY=4G`.
@@ -186,9 +189,10 @@ on alone, to show where it leads.
 
 ## What's proved
 The proofs start from the layout as it was read, and end at the troubles, the unlocked switches, the
-untested routes and the exit code. So they don't cover reading a file or printing a report, and they
-keep to the limits of a check, above. They don't say that a run ends, or that it doesn't crash.
-src/meaning.stet says what an event does, and the main claims are on `survey` in src/checker.stet.
+untested routes and the exit code. So they don't say that a file is read or a report printed
+correctly, and they keep to the limits of a check, above. They don't say that a run ends, or that it
+doesn't crash. src/meaning.stet says what an event does, and the main claims are on `survey` in
+src/checker.stet.
 
 These hold whatever the Rust module answers, right or wrong, **as long as it always gives the same
 answer to the same question**. It's never told the trains' names, or which arrival came first.
@@ -220,6 +224,7 @@ These hold even if the module's answers vary.
   interruption, such as Ctrl-C, or for a shortage of memory says to stop.
 - Once its command line is accepted, `check` exits with 0, 1 or 3 only for the verdict that the
   table of exit codes gives.
+- A list of events is accepted only if it has a sequence, and each of its sequences has an event.
 - The new rules grant just what the table of events says, and keep a route locked until it's
   canceled or released.
 - In a search or a replay, the new rules never have two routes locked that share a signal or a

@@ -1,6 +1,6 @@
 // Reads sequences of events, and plays each from the start.
 import ./layout { EntryId, Layout }
-import ./lines { Line }
+import ./lines { Line, Mistake }
 import ./meaning { answers_as, are_orders, Behavior, orders_cause }
 import ./naming { Arrival, Listing }
 import ./railroad { Event, Railroad, State, Step, Trouble }
@@ -146,10 +146,12 @@ fn fixed_orders(junction: Layout) -> List<Order> {
 }
 
 // Reads an order from each line. It may follow a number such as "3.", as it does in a report, and
-// then each "1." begins another sequence. There's always a sequence, though it may be empty.
+// then each "1." begins another sequence.
 pub fn parse(junction: Layout, text: Str) -> List<List<Order>> {
   // A replay of nothing would end as one with no trouble does.
-  claim if succeeds { result.size > 0 and every orders in result { orders.size > 0 } }
+  claim if succeeds {
+    result.size > 0 and every orders in result { orders.size > 0 }
+  }
 
   known = Map.of(fixed_orders(junction), order => (spell(junction, order), order))
   var sequences = List<List<Order>>(), orders = List<Order>()
@@ -161,6 +163,10 @@ pub fn parse(junction: Layout, text: Str) -> List<List<Order>> {
     orders.push(
       order else fail line.mistake("expected {forms(junction)} from this layout, not {words}")
     )
+  }
+
+  if orders.is_empty() {
+    fail Mistake { line: none, message: "there are no events to replay" }
   }
 
   sequences.push(orders)

@@ -14,7 +14,7 @@ test "only an event that's numbered 1 begins another sequence" {
   junction = samples.load("passing-loop")
   expect parse(junction, "1. move Red\n\nmove Red\n11. move Red\n1. move Blue\n1. move Red")
     == [[:move(:own(0)), :move(:own(0)), :move(:own(0))], [:move(:own(1))], [:move(:own(0))]]
-  expect parse(junction, "# nothing") == [[]]
+  expect parse(junction, "# nothing") fails Mistake { line: none, .. }
 }
 
 test "an event that the layout doesn't have is refused" {
