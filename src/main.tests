@@ -558,7 +558,7 @@ test "a train leaves by an exit, for good" {
         1. move Red  # from A to B
         2. move Red  # leaves from B
         3. move Red  # refused
-      No trouble in 3 events.
+      No trouble in 3 events, but 1 was refused.
       """,
   }
 
@@ -745,11 +745,11 @@ test "a number is never reused, and a train that isn't there can't move" {
      22. move FromWest-2  # from West to P1
      23. enter FromWest   # FromWest-3 arrives in West
      24. move FromWest-1  # refused
-    No trouble in 24 events.
+    No trouble in 24 events, but 7 were refused.
 
       1. enter FromWest   # FromWest-1 arrives in West
       2. move FromWest-2  # refused
-    No trouble in 2 events.
+    No trouble in 2 events, but 1 was refused.
     """
   events = told.lines().filter(line => line.starts_with(" ")).map(line => line.cut('#').0)
   expect interlock("replay layout events", open_loop(), events.join("\n"))
@@ -764,8 +764,10 @@ test "an entry at an end that joins track is refused, with its line" {
 test "a replay refuses any arrival that has yet to come, and no other name is known" {
   junction = "track A\nentry Up at A facing east"
   late = each("Up-1", "Up-123456789012345678901234567890")
-  expect interlock("replay layout events", junction, "move {late}")
-    == Run { code: 0, output: "  1. move {late}  # refused\nNo trouble in 1 event." }
+  expect interlock("replay layout events", junction, "move {late}") == Run {
+    code: 0,
+    output: "  1. move {late}  # refused\nNo trouble in 1 event, but 1 was refused.",
+  }
 
   wrong = each("move Up", "move Up-0", "move Up-01", "move Down-1", "enter Up-1", "move Up-1 Up-2")
   expect interlock("replay layout events", junction, wrong) == Run {
@@ -942,7 +944,7 @@ test "arrivals take the listed names in turn, and a refused one takes none" {
      12. move 103  # leaves from East
      13. set In    # signal H clears
      14. move 101  # from West to East
-    No trouble in 14 events.
+    No trouble in 14 events, but 3 were refused.
     """)
 }
 
@@ -1006,7 +1008,7 @@ test "a name that two trains have moves the last to come, until that one leaves"
       8. move 101   # leaves from C
       9. move 101   # leaves from B
      10. move 101   # refused
-    No trouble in 10 events.
+    No trouble in 10 events, but 1 was refused.
     """)
 }
 
@@ -1318,4 +1320,26 @@ test "a replay of no events is refused, even with comments or blank lines" {
 test "a pass has no events to replay" {
   expect replay_whole_report(each(samples.text("crossover"), loose_fork, cut_short_of_platform))
     == Run { code: 2, output: "interlock: events: there are no events to replay" }
+}
+
+test "a replay's last line counts its own sequence's refusals, unless there's a trouble" {
+  expect_retold(samples.text("short-route"), 1, """
+      1. move Red  # refused
+      2. move Red  # refused
+    No trouble in 2 events, but 2 were refused.
+
+      1. set In    # signal Home clears
+      2. set Out   # refused
+      3. move Red  # from Approach to Bridge
+    No trouble in 3 events, but 1 was refused.
+
+      1. set In  # signal Home clears
+    No trouble in 1 event.
+
+      1. move Red  # refused
+      2. set In    # signal Home clears
+      3. move Red  # from Approach to Bridge
+      4. move Red  # from Bridge to Platform
+    DANGER under both sets of rules: trains Red and Blue collide in Platform
+    """)
 }
