@@ -1343,3 +1343,48 @@ test "a replay's last line counts its own sequence's refusals, unless there's a 
     DANGER under both sets of rules: trains Red and Blue collide in Platform
     """)
 }
+
+// The line that should end a sequence with no trouble, going by its steps as they're printed.
+fn calm_ending(steps: [Str]) -> Text {
+  events = if steps.size == 1 { "1 event" } else { "{steps.size} events" }
+  match steps.count(step => step.ends_with("# refused")) {
+    0 => "No trouble in {events}."
+    1 => "No trouble in {events}, but 1 was refused."
+    refused => "No trouble in {events}, but {refused} were refused."
+  }
+}
+
+test "no random sequence ends as if it had run in full, when an event of its own was refused" {
+  set_time_limit(120s)
+  var clean = 0, with_refusals = 0, troubled = 0
+  for seed in 0..60 {
+    var rng = random.new(seed), events = ""
+    junction = junctions.draw_listed(seed)
+    choices = junction.routes.flat_map(it => ["set {it.name}", "cancel {it.name}"])
+      + junction.sections.filter(it => it.is_switch()).map(it => "throw {it.name}")
+      + junction.entries.flat_map(it => ["enter {it.name}", "move {it.name}-1"])
+      + junction.entries.flat_map(it => it.timetable.map(name => "move {name}"))
+      + junction.trains.map(it => "move {it.name}")
+    for length in 1..=8 {
+      for number in 1..=length { events.add("{number}. {choices[rng.below(choices.size)]}\n") }
+    }
+
+    result = interlock("replay layout events", junctions.write(junction), events)
+    var code: u8 = 0
+    for sequence in result.output.split_text("\n\n") {
+      told = sequence.lines()
+      if sequence.contains("DANGER") or sequence.contains("DISAGREEMENT") {
+        expect not sequence.contains("No trouble") and not sequence.contains("refused.")
+        code = 1
+        troubled += 1
+      } else {
+        expect told.last() == calm_ending(told[..told.size - 1])
+        if sequence.contains("# refused") { with_refusals += 1 } else { clean += 1 }
+      }
+    }
+
+    expect result.code == code
+  }
+
+  expect clean >= 10 and with_refusals >= 10 and troubled >= 10
+}
