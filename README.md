@@ -26,6 +26,10 @@ Each line that's numbered `1.` begins again from the start, so a whole report re
 Input that has no events is refused, with exit code 2. So that's how this pipeline ends if `check`
 gives no report, or one with no steps, such as a pass.
 
+A sequence with no trouble ends by counting its own refusals, if it had any, as in "No trouble in 2
+events, but 2 were refused." They don't change the exit code, since a refusal is how a mended layout
+shows.
+
 Ctrl-C or `--max-states N` cuts a search short. It shows what it has found, and is called unfinished.
 The same happens at SIGTERM, SIGHUP or SIGXCPU, and once it has filled half of the memory limit.
 That's the machine's or the container's memory, unless you set one, as in `STET_MEMORY=4G`.
@@ -246,7 +250,8 @@ These hold even if the module's answers vary.
 - Reading the command line, a layout or a list of events, the wording and the order of a report, and
   the exit code of `replay`. Junctions that are drawn at random read back as they were written, and
   their printed sequences replay.
-- What a replay does after a refused event, such as that a refused `enter` uses no name.
+- What a replay does after a refused event, such as that a refused `enter` uses no name, and its
+  count of refusals.
 - Which names a headline or a remark gives, and that states which differ only in their arrivals'
   names count as one.
 - That a report's step gives a listed name wherever that moves the right train, and that adding `as`

@@ -37,7 +37,7 @@ test "a replay tells what each event does" {
         4. throw P2          # P2 moves to reverse
         5. set East-Main     # signal E clears, P2 moves to normal
         6. cancel East-Main  # the route is released
-      No trouble in 6 events.
+      No trouble in 6 events, but 1 was refused.
       """,
   }
 }
@@ -55,7 +55,7 @@ test "a route over a crossover moves both switches, and holds them until its tra
         6. throw PU     # refused
         7. move Red     # from PD to Down2
         8. throw PD     # PD moves to normal
-      No trouble in 8 events.
+      No trouble in 8 events, but 3 were refused.
       """,
   }
 }

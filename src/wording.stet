@@ -84,7 +84,9 @@ pub fn replay_report(junction: Layout, turns: [Turn], unplayed: Int) -> List<Tex
   }
 
   if report.size == turns.size {
-    report.push("No trouble in {turns.size.with_noun("event", "events")}.")
+    refused = turns.count(turn => turn.step is none)
+    caveat = if refused == 0 { "" } else { ", but {refused.with_noun("was", "were")} refused" }
+    report.push("No trouble in {turns.size.with_noun("event", "events")}{caveat}.")
   }
 
   if unplayed > 0 {

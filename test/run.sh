@@ -68,7 +68,12 @@ for n in $(seq 20000); do
 done > traffic
 expect_exit 0 "$PROGRAM" replay open traffic
 expect_text 'move E1-20000  # leaves from C1'
-expect_text 'No trouble in 100,000 events'
+expect_text 'No trouble in 100,000 events.'
+
+# With no route set, the first train waits at its signal, and nothing else can happen.
+grep -v '^set' traffic > held
+expect_exit 0 "$PROGRAM" replay open held
+expect_text 'No trouble in 80,000 events, but 79,999 were refused.'
 
 # The one train stands in every route for good, so none of them can be set.
 {
