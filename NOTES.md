@@ -1,11 +1,7 @@
 # Notes
 
 ## Open questions
-- An `as` list begins again after its last name, so a name can come round while the train that had
-  it is still on the layout. Is this what trainees should see then? Both trains have the name in
-  remarks and headlines, as in "trains 101 and 101 collide", and `move 101` moves the one that came
-  last. A report moves the earlier one as `move Up-1`, though the ticket wants listed names in
-  steps, since `move 101` wouldn't replay (rule 6). Holding the arrival back would break rule 12.
+None.
 
 ## Rules that must always hold
 1. A layout passes only when every reachable state has been examined and none has any trouble.
@@ -51,7 +47,6 @@
   are free for a `train` line or an `as` list, and are otherwise a mistake in a replay.
 - In a replay, remarks and headlines give a train its listed name, even if its step says `Up-1`.
 - Case counts in a name, but not whether an accent was typed with its letter or after it.
-- Trains that are stuck for good aren't a trouble.
 - An arrival is refused only for its own section. Neither set of rules looks at what crosses that,
   or at a route that only sets a switch there.
 - A signal may face out of a one-way line. It holds a train until one of its routes is set.

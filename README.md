@@ -124,6 +124,8 @@ layout may have few trains on purpose. A report that's FAILED or UNFINISHED has 
   unremarked.
 - A switch is named as unlocked only if the route lists it. One that the route's line leaves out
   altogether isn't named, even if its train has to run over it.
+- A junction that can lock up for good still passes. Trains that can never move again aren't a
+  trouble, and a report doesn't name them.
 - A pass covers the trains that the layout gives, and any traffic by its entries. An end that isn't
   marked is still a buffer, so no train comes from there.
 - Nothing beyond an open end is checked. An exit always has room, and a train that has left never
@@ -249,7 +251,8 @@ These hold even if the module's answers vary.
 - The Rust module and src/old_module.rs: that they follow the table above, and repeat their answers.
 - Reading the command line, a layout or a list of events, the wording and the order of a report, and
   the exit code of `replay`. Junctions that are drawn at random read back as they were written, and
-  their printed sequences replay.
+  their printed sequences replay. Every character is tried in a name, though the list of blank ones
+  was made by hand.
 - What a replay does after a refused event, such as that a refused `enter` uses no name, and its
   count of refusals.
 - Which names a headline or a remark gives, and that states which differ only in their arrivals'
