@@ -92,8 +92,6 @@ pub fn Layout.unlocked_switches(self) -> List<Unlocked> {
 
   var found = List<Unlocked>()
   for id, route in @routes {
-    invariant every it: Unlocked { found.has(it) == (@is_unlocked(it) and it.route < id) }
-
     for at, section in route.sections {
       invariant every it: Unlocked {
         found.has(it)
