@@ -26,6 +26,17 @@ fn interlock(arguments: Str, junction: Str, events: Str = "") -> Run {
   Run { code, output: (Stdout.out.utf8_lossy() + Log.lines.join("\n")).trim_end() }
 }
 
+// As README.md does, this tells a step by the space that its line begins with.
+fn is_step(line: Str) -> Bool { line.starts_with(" ") }
+
+fn steps_in(told: Str) -> List<Str> { told.lines().filter(line => is_step(line)) }
+
+// Replays just the steps of what a replay should print, and expects all of it back.
+fn expect_retold(junction: Str, code: u8, told: Str) {
+  events = steps_in(told).map(step => step.cut('#').0).join("\n")
+  expect interlock("replay layout events", junction, events) == Run { code, output: told }
+}
+
 test "a replay tells what each event does" {
   events = "move Red\nset West-Loop\nmove Red\nthrow P2\nset East-Main\ncancel East-Main"
   expect interlock("replay layout events", samples.text("passing-loop"), events) == Run {
@@ -235,8 +246,8 @@ test "a sample passes once its fault is mended" {
 // event.
 data Retelling { headline: Text, output: Text, ending: List<Text> }
 
-// As README.md does, this picks out the events by the space that their lines begin with.
-fn replay_report(junction: Str) -> List<Retelling> {
+// Checks a junction, and replays each sequence of its report by itself.
+fn retell_each_trouble(junction: Str) -> List<Retelling> {
   report = interlock("check layout", junction)
   blocks = report.output.split_text("\n\n").map(block => "{block}")
   if report.code == 0 and blocks.size == 2 {
@@ -247,17 +258,19 @@ fn replay_report(junction: Str) -> List<Retelling> {
   blocks[..blocks.size - 1].map(block => {
     (headline, some(events)) = block.cut('\n') else panic("a trouble has events")
     replayed = interlock("replay layout events", junction, events)
-    told = replayed.output.lines()
-    expect replayed.code == 1 and told.filter(line => line.starts_with(" ")) == events.lines()
+    expect replayed.code == 1 and steps_in(replayed.output) == events.lines()
 
-    last_event = told.find_last_where(line => line.starts_with(" ")) else panic("no events")
+    told = replayed.output.lines()
+    last_event = told.find_last_where(line => is_step(line)) else panic("no events")
     ending = told[last_event + 1..].map(line => "{line}")
     Retelling { headline, output: replayed.output, ending }
   })
 }
 
 test "each sequence in a report can be pasted into a replay, which ends in the same trouble" {
-  for it in replay_report(samples.text(each(samples.names()))) { expect it.ending == [it.headline] }
+  for it in retell_each_trouble(samples.text(each(samples.names()))) {
+    expect it.ending == [it.headline]
+  }
 }
 
 test "a sequence of a hundred events or more can be pasted into a replay" {
@@ -270,7 +283,7 @@ test "a sequence of a hundred events or more can be pasted into a replay" {
     train 2 at T{length} facing west
     """
   headline = "DANGER under both sets of rules: trains 1 and 2 collide in T{length}"
-  [retelling] = replay_report(junction) else panic("there's one trouble")
+  [retelling] = retell_each_trouble(junction) else panic("there's one trouble")
   expect retelling.headline == headline and retelling.ending == [headline]
 }
 
@@ -279,7 +292,7 @@ test "the sequences for junctions that are drawn at random can be pasted into a 
   set_time_limit(120s)
   for seed in 0..40 {
     for junction in [junctions.draw(seed), junctions.draw_open(seed)] {
-      for it in replay_report(junctions.write(junction)) { expect it.ending.has(it.headline) }
+      for it in retell_each_trouble(junctions.write(junction)) { expect it.ending.has(it.headline) }
     }
   }
 }
@@ -287,8 +300,7 @@ test "the sequences for junctions that are drawn at random can be pasted into a 
 // Does what README.md's `check | grep '^ ' | replay` does.
 fn replay_whole_report(junction: Str) -> Run {
   report = interlock("check layout", junction).output
-  events = report.lines().filter(line => line.starts_with(" ")).join("\n")
-  interlock("replay layout events", junction, events)
+  interlock("replay layout events", junction, steps_in(report).join("\n"))
 }
 
 test "the sequences of a report can be replayed together, each from the start" {
@@ -312,7 +324,7 @@ test "a whole report replays to just what its sequences do, one at a time" {
     + List.filled_by(40, seed => junctions.write(junctions.draw_open(seed)))
   var with_several = 0
   for junction in drawn + samples.names().map(name => samples.text(name)) {
-    retellings = replay_report(junction)
+    retellings = retell_each_trouble(junction)
     if retellings.is_empty() { continue }
     if retellings.size > 1 { with_several += 1 }
     expect replay_whole_report(junction)
@@ -720,7 +732,7 @@ test "the layout's own trains are told apart in a count of states, and arrivals 
 }
 
 test "a number is never reused, and a train that isn't there can't move" {
-  told = """
+  expect_retold(open_loop(), 0, """
       1. set Loop-West    # signal LW clears, P1 moves to reverse
       2. enter FromWest   # refused
       3. move Red         # from Loop to P1
@@ -750,10 +762,7 @@ test "a number is never reused, and a train that isn't there can't move" {
       1. enter FromWest   # FromWest-1 arrives in West
       2. move FromWest-2  # refused
     No trouble in 2 events, but 1 was refused.
-    """
-  events = told.lines().filter(line => line.starts_with(" ")).map(line => line.cut('#').0)
-  expect interlock("replay layout events", open_loop(), events.join("\n"))
-    == Run { code: 0, output: told }
+    """)
 }
 
 test "an entry at an end that joins track is refused, with its line" {
@@ -908,13 +917,6 @@ test "a listed name that's taken is refused, with its line" {
     == Run { code: 2, output: "interlock: layout:{message}" }
 }
 
-// Replays just the steps of what a replay should print, and expects all of it back.
-fn expect_retold(junction: Str, code: u8, told: Str) {
-  events = told.lines().filter(line => line.starts_with(" ")).map(line => line.cut('#').0)
-  expect interlock("replay layout events", junction, events.join("\n"))
-    == Run { code, output: told }
-}
-
 const timetabled = """
   track West East
   signal H at West facing east
@@ -1063,11 +1065,11 @@ test "a report moves a train by its number only while a later train has its name
       6. move Up-1  # from B to A
 
     """)
-  for it in replay_report(junction) { expect it.ending == [it.headline] }
+  for it in retell_each_trouble(junction) { expect it.ending == [it.headline] }
 
   following = "track A B\nentry Up at A facing east as 101\nexit at B facing east"
   expect not interlock("check layout", following).output.contains("Up-")
-  expect replay_report(following).map(it => it.ending)
+  expect retell_each_trouble(following).map(it => it.ending)
     == [["DANGER under both sets of rules: trains 101 and 101 collide in B"]]
 }
 
@@ -1113,7 +1115,7 @@ test "adding lists to a random junction changes only the names, and its report s
     listed = interlock("check layout", junctions.write(junction))
     expect listed.code == plain.code
     expect words_by_line(listed.output) == translated(junction, plain.output)
-    for it in replay_report(junctions.write(junction)) { expect it.ending.has(it.headline) }
+    for it in retell_each_trouble(junctions.write(junction)) { expect it.ending.has(it.headline) }
 
     if listed.output != plain.output { renamed += 1 }
     if listed.output.lines().any(line => moves_by_number(junction, line)) { by_number += 1 }
