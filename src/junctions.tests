@@ -176,6 +176,20 @@ fn add_conflicts(edit junction: Layout, edit rng: Rng) {
   }
 }
 
+// Draws events as a replay reads them. They may move the first four arrivals at each entry by
+// number.
+pub fn draw_events(junction: Layout, count: Size, edit rng: Rng) -> List<Text> {
+  var choices = junction.routes.flat_map(it => ["set {it.name}", "cancel {it.name}"])
+    + junction.sections.filter(it => it.is_switch()).map(it => "throw {it.name}")
+    + junction.trains.map(it => "move {it.name}")
+  for it in junction.entries {
+    names = List.filled_by(4, at => "{it.name}-{at + 1}") + it.timetable
+    choices.append(["enter {it.name}"] + names.map(name => "move {name}"))
+  }
+
+  List.filled_by(count, _ => copy choices[rng.below(choices.size)])
+}
+
 // Writes a junction as README.md describes, with no help from the code that reads one.
 pub fn write(junction: Layout) -> Text {
   names = junction.sections.map(section => section.name)

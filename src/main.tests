@@ -870,16 +870,10 @@ fn expect_names_follow_trains(junction: Layout, told: [Str]) -> Int {
 test "in random traffic, each train keeps its name from its arrival until it leaves" {
   set_time_limit(120s)
   var moves = 0
-  for seed in 0..150 {
+  for seed in 0..240 {
     var rng = random.new(seed)
     junction = if seed % 3 == 0 { notation.parse(open_loop()) } else { junctions.draw_open(seed) }
-    var choices =
-      junction.routes.map(it => "set {it.name}") + junction.trains.map(it => "move {it.name}")
-    for it in junction.entries {
-      choices.append(["enter {it.name}"] + List.filled_by(4, at => "move {it.name}-{at + 1}"))
-    }
-
-    events = List.filled_by(200, _ => copy choices[rng.below(choices.size)]).join("\n")
+    events = junctions.draw_events(junction, 400, edit rng).join("\n")
     result = interlock("replay layout events", junctions.write(junction), events)
     expect result.code <= 1
     moves += expect_names_follow_trains(junction, result.output.lines())
@@ -1135,15 +1129,10 @@ test "in random traffic, a listed name moves the same train that its number woul
     .replace("FromWest at West facing east", "FromWest at West facing east as 101 103")
     .replace("FromEast at East facing west", "FromEast at East facing west as 102")
   junction = notation.parse(listed)
-  var choices = junction.routes.flat_map(it => ["set {it.name}", "cancel {it.name}"]) + ["move Red"]
-  for it in junction.entries {
-    choices.append(["enter {it.name}"] + List.filled_by(4, at => "move {it.name}-{at + 1}"))
-  }
-
   var by_number = 0
-  for seed in 0..30 {
+  for seed in 0..70 {
     var rng = random.new(seed)
-    events = List.filled_by(500, _ => copy choices[rng.below(choices.size)]).join("\n")
+    events = junctions.draw_events(notation.parse(plain), 500, edit rng).join("\n")
     expected = translated(junction, interlock("replay layout events", plain, events).output)
     steps = expected[..500].map(words => words.join(" "))
     result = interlock("replay layout events", listed, steps.join("\n"))
@@ -1359,16 +1348,13 @@ fn calm_ending(steps: [Str]) -> Text {
 test "no random sequence ends as if it had run in full, when an event of its own was refused" {
   set_time_limit(120s)
   var clean = 0, with_refusals = 0, troubled = 0
-  for seed in 0..60 {
+  for seed in 0..100 {
     var rng = random.new(seed), events = ""
     junction = junctions.draw_listed(seed)
-    choices = junction.routes.flat_map(it => ["set {it.name}", "cancel {it.name}"])
-      + junction.sections.filter(it => it.is_switch()).map(it => "throw {it.name}")
-      + junction.entries.flat_map(it => ["enter {it.name}", "move {it.name}-1"])
-      + junction.entries.flat_map(it => it.timetable.map(name => "move {name}"))
-      + junction.trains.map(it => "move {it.name}")
     for length in 1..=8 {
-      for number in 1..=length { events.add("{number}. {choices[rng.below(choices.size)]}\n") }
+      for at, event in junctions.draw_events(junction, length, edit rng) {
+        events.add("{at + 1}. {event}\n")
+      }
     }
 
     result = interlock("replay layout events", junctions.write(junction), events)
