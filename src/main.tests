@@ -7,23 +7,21 @@ import ./junctions
 import ./old_module { OldModule }
 import ./samples
 
-with Env = FakeEnv.new(),
-  Fs, Disk = FakeDisk.new(),
-  Signals = sockets.FakeSignals.new(),
-  Log = FakeLog.new(),
-  Stdout, Console = FakeStdout.new()
-
-data Run { code: u8, output: Text }
+pub data Run { code: u8, output: Text }
 
 // Runs the command on a layout, which is in the file "layout", and events, in the file "events".
-fn interlock(arguments: Str, junction: Str, events: Str = "") -> Run {
-  Fs.files["layout"] = copy junction.bytes
-  Fs.files["events"] = copy events.bytes
-  Env.arguments = arguments.words().map(word => "{word}")
-  Stdout.out.clear()
-  Log.lines.clear()
-  code = main()
-  Run { code, output: (Stdout.out.utf8_lossy() + Log.lines.join("\n")).trim_end() }
+pub fn interlock(arguments: Str, junction: Str, events: Str = "") -> Run {
+  with Env = FakeEnv.new(),
+      Fs, Disk = FakeDisk.new(),
+      Signals = sockets.FakeSignals.new(),
+      Log = FakeLog.new(),
+      Stdout, Console = FakeStdout.new() {
+    Fs.files["layout"] = copy junction.bytes
+    Fs.files["events"] = copy events.bytes
+    Env.arguments = arguments.words().map(word => "{word}")
+    code = main()
+    Run { code, output: (Stdout.out.utf8_lossy() + Log.lines.join("\n")).trim_end() }
+  }
 }
 
 // As README.md does, this tells a step by the space that its line begins with.
@@ -110,19 +108,6 @@ test "a disagreement about a throw, a move or a cancel is reported too" {
   OldModule.decide.answer_next([if old_grants { some(relays) } else { none }])
   result = interlock("replay layout events", samples.text("wrong-switch"), event)
   expect result.code == 1 and result.output.lines().last() == "DISAGREEMENT: {headline}"
-}
-
-test "input that can't be used is refused, with its file and line" {
-  expect interlock("replay layout events", "track A\ntrain 1 at B facing east")
-    == Run { code: 2, output: "interlock: layout:2: there's no section named B" }
-  expect interlock("replay layout events", "")
-    == Run { code: 2, output: "interlock: layout: there's no train" }
-  expect interlock("replay missing events", "")
-    == Run { code: 2, output: "interlock: missing: no such file or folder" }
-
-  wrong_event = interlock("replay layout events", samples.text("passing-loop"), "move Green")
-  expect wrong_event.code == 2
-    and wrong_event.output.starts_with("interlock: events:1: expected set")
 }
 
 const shuttle = "track A B C\ntrain 1 at A facing east"
@@ -338,45 +323,6 @@ test "a replay exits with 1 if any of its sequences has a trouble" {
   (crash, calm) = ("1. set In\n2. move Red\n3. move Red\n", "1. set In\n")
   (events, code) = each((crash + calm, 1), (calm + crash, 1), (calm + calm, 0))
   expect interlock("replay layout events", samples.text("short-route"), events).code == code
-}
-
-// In an editor, each of these looks like a layout whose two trains collide.
-test "a layout doesn't pass because of a character that nobody can see" {
-  trains = "train 1 at A facing east\ntrain 2 at C facing west\n"
-  (junction, message) = each(
-    (
-      "track A B C\ntrain 1 at A facing east  # the first\rtrain 2 at C facing west",
-      "layout:2: a line has to end with LF or CR LF, and not with U+000D",
-    ),
-    (
-      "track A B\u{a0}\ntrack B C\n{trains}",
-      "layout:1: a name has the character U+00A0, which can't be seen",
-    ),
-    (
-      "track A B\ntrack \u{200b}B C\n{trains}",
-      "layout:2: a name has the character U+200B, which can't be seen",
-    ),
-  )
-  expect interlock("check layout", junction) == Run { code: 2, output: "interlock: {message}" }
-}
-
-test "an accent names the same section, whether it's typed as one character or two" {
-  junction = """
-    track A Caf\u{e9}
-    track Cafe\u{301} C
-    train 1 at A facing east
-    train 2 at C facing west
-    """
-  result = interlock("check layout", junction)
-  expect result.code == 1 and result.output.contains("trains 1 and 2 collide in Caf\u{e9}")
-}
-
-test "a comment doesn't hide the events that follow it" {
-  events = "set In  # clears\rmove Red\rmove Red\r"
-  expect interlock("replay layout events", samples.text("short-route"), events) == Run {
-    code: 2,
-    output: "interlock: events:1: a line has to end with LF or CR LF, and not with U+000D",
-  }
 }
 
 // The owner has settled this. The old module does it, so the new rules have to as well.
@@ -765,11 +711,6 @@ test "a number is never reused, and a train that isn't there can't move" {
     """)
 }
 
-test "an entry at an end that joins track is refused, with its line" {
-  expect interlock("check layout", "track A B\nexit at B facing east\nentry Up at A facing west")
-    == Run { code: 2, output: "interlock: layout:3: the east end of A joins track" }
-}
-
 test "a replay refuses any arrival that has yet to come, and no other name is known" {
   junction = "track A\nentry Up at A facing east"
   late = each("Up-1", "Up-123456789012345678901234567890")
@@ -895,20 +836,6 @@ test "the short route fails without Blue, once trains can arrive" {
 
   result = interlock("check layout", junction + "entry Up at Approach facing east")
   expect result.code == 1 and result.output.contains("trains Red and Up-1 collide in Platform")
-}
-
-test "a listed name that's taken is refused, with its line" {
-  (names, other_line, message) = each(
-    ("101 103", "entry Down at B facing west as 102 103", "3: there's already a train named 103"),
-    ("101 Pilot", "train Pilot at B facing west", "3: there's already a train named Pilot"),
-    (
-      "101 Down-2",
-      "entry Down at B facing west",
-      "2: a train can't be named Down-2, since an arrival could be",
-    ),
-  )
-  expect interlock("check layout", "track A B\nentry Up at A facing east as {names}\n{other_line}")
-    == Run { code: 2, output: "interlock: layout:{message}" }
 }
 
 const timetabled = """
@@ -1143,24 +1070,6 @@ test "in random traffic, a listed name moves the same train that its number woul
   expect by_number >= 10
 }
 
-test "a # inside a name is refused, and doesn't cut the track" {
-  junction = """
-    track East Far
-    track West Road#1 East
-    train X at West facing east
-    train Y at East facing west
-    """
-  result = interlock("check layout", junction)
-  expect result.code == 2 and result.output.starts_with("interlock: layout:2: a comment can")
-  expect interlock("check layout", junction.replace("#", "")).output.contains("FAILED: 3 dangers")
-}
-
-test "a # inside an event is refused, and doesn't move another train" {
-  events = "set In #first\nmove Red#2\n"
-  result = interlock("replay layout events", samples.text("short-route"), events)
-  expect result.code == 2 and result.output.starts_with("interlock: events:2: a comment can")
-}
-
 test "a pass names a switch that a route runs over and doesn't set" {
   junction = samples.text("double-junction").replace("PD XD Down2     PD=normal", "PD XD Down2")
   result = interlock("check layout", junction)
@@ -1285,27 +1194,6 @@ test "a pass of a random junction names just the switches that can move inside a
   }
 
   expect silent >= 5 and named >= 5 and several >= 1
-}
-
-test "a blank character in a name is refused, and doesn't cut the track" {
-  (blank, code) = each(
-    ("\u{2800}", "2800"),
-    ("\u{1d159}", "1D159"),
-    ("\u{16fe4}", "16FE4"),
-    ("\u{13441}", "13441"),
-    ("\u{fff9}", "FFF9"),
-  )
-  junction = "track A B\ntrack B{blank} C\ntrain X at A facing east\ntrain Y at C facing west\n"
-  expect interlock("check layout", junction) == Run {
-    code: 2,
-    output: "interlock: layout:2: a name has the character U+{code}, which can't be seen",
-  }
-}
-
-test "a replay of no events is refused, even with comments or blank lines" {
-  events = each("", "\n", "# saved on Monday\n\n", "\u{feff} \t\r\n  # 1. set In")
-  expect interlock("replay layout events", samples.text("short-route"), events)
-    == Run { code: 2, output: "interlock: events: there are no events to replay" }
 }
 
 test "a pass has no events to replay" {
