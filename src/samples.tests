@@ -14,6 +14,18 @@ pub fn text(name: Str) -> Text {
 
 pub fn load(name: Str) -> Layout { notation.parse(text(name)) }
 
+// The passing loop is open at both ends, and has one train of its own.
+pub fn open_loop() -> Text {
+  lines = text("passing-loop").lines().filter(line => not line.starts_with("train "))
+  lines.join("\n") + "\n" + """
+    entry FromWest at West facing east
+    exit at West facing west
+    entry FromEast at East facing west
+    exit at East facing east
+    train Red at Loop facing west
+    """
+}
+
 // These let a test speak of a junction by its names.
 pub fn section(junction: Layout, name: Str) -> SectionId {
   junction.sections.find_where(it => it.name == name) else panic("no such section")
