@@ -33,6 +33,23 @@ test "a search that finds trouble and is cut short says both" {
   }
 }
 
+test "a search that's cut short names the trains of what it found" {
+  junction = """
+    track A B C
+    train Red at A facing east
+    train Blue at B facing east
+    """
+  expect interlock("check layout --max-states 1", junction) == Run {
+    code: 1,
+    output: """
+      DANGER under both sets of rules: trains Red and Blue collide in B
+        1. move Red  # from A to B
+
+      FAILED: 1 danger and 0 disagreements. The search is unfinished: it examined 1 state, and left at least 1.
+      """,
+  }
+}
+
 // A search takes no simulated time, so a fake signal can't reach one. test/run.sh sends real ones.
 test "no layout passes if memory is too short to search it" {
   runtime.simulate_memory_shortage(true)
@@ -69,6 +86,75 @@ test "a report shows the shortest way to each trouble" {
         6. move Blue      # from P2 to Main
 
       FAILED: 1 danger and 2 disagreements. Every reachable state was examined (2,202 states).
+      """,
+  }
+}
+
+test "only the old rules let a route cross a train on a diamond" {
+  junction = """
+    track Approach XU Beyond
+    track XD
+    crossing XU XD
+    signal Home at Approach facing east
+    signal Hold at XD facing west
+    signal Stop at Beyond facing east
+    route Across from Home over XU Beyond
+    train Red at Approach facing east
+    train Blue at XD facing west
+    """
+  expect interlock("check layout", junction) == Run {
+    code: 1,
+    output: """
+      DISAGREEMENT: the old rules grant route Across, and the new rules refuse
+        1. set Across  # signal Home clears, granted by the old rules only
+
+      DANGER under the old rules only: trains Red and Blue collide where XU crosses XD
+        1. set Across  # signal Home clears, granted by the old rules only
+        2. move Red    # from Approach to XU
+
+      FAILED: 1 danger and 1 disagreement. Every reachable state was examined (3 states).
+      """,
+  }
+}
+
+test "a switch with a dead track circuit can be thrown under a train" {
+  junction = """
+    track P Shed
+    track P Siding
+    switch P normal Shed reverse Siding
+    undetected P
+    signal Hold at P facing east
+    train Wagon at P facing east
+    """
+  expect interlock("check layout", junction) == Run {
+    code: 1,
+    output: """
+      DANGER under both sets of rules: switch P moves under train Wagon
+        1. throw P  # P moves to reverse
+
+      FAILED: 1 danger and 0 disagreements. Every reachable state was examined (1 state).
+      """,
+  }
+}
+
+test "a route that sets its switch the wrong way sends a train through it" {
+  junction = """
+    track Yard P Shed
+    track P Siding
+    switch P normal Shed reverse Siding
+    signal S at Siding facing west
+    signal Y at Yard facing west
+    route Out from S over P Yard P=normal
+    train Shunter at Siding facing west
+    """
+  expect interlock("check layout", junction) == Run {
+    code: 1,
+    output: """
+      DANGER under both sets of rules: train Shunter runs from Siding through switch P, which lies normal against it
+        1. set Out       # signal S clears
+        2. move Shunter  # from Siding to P
+
+      FAILED: 1 danger and 0 disagreements. Every reachable state was examined (3 states).
       """,
   }
 }

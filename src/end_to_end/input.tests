@@ -15,6 +15,13 @@ test "input that can't be used is refused, with its file and line" {
     and wrong_event.output.starts_with("interlock: events:1: expected set")
 }
 
+test "a fork with no switch line is refused, with the line that made it" {
+  expect interlock("check layout", "train Red at A facing east\ntrack A P B\ntrack P C\n") == Run {
+    code: 2,
+    output: "interlock: layout:3: the track forks at P, so it needs a switch line",
+  }
+}
+
 test "an entry at an end that joins track is refused, with its line" {
   expect interlock("check layout", "track A B\nexit at B facing east\nentry Up at A facing west")
     == Run { code: 2, output: "interlock: layout:3: the east end of A joins track" }
@@ -110,4 +117,24 @@ test "an accent names the same section, whether it's typed as one character or t
     """
   result = interlock("check layout", junction)
   expect result.code == 1 and result.output.contains("trains 1 and 2 collide in Caf\u{e9}")
+}
+
+test "a report spells an accent as one character, however it was typed" {
+  junction = """
+    track A Caf\u{e9}
+    track Cafe\u{301} C
+    signal S at C facing west
+    train Red at A facing east
+    train Blue at C facing west
+    """
+  expect interlock("check layout", junction) == Run {
+    code: 1,
+    output: """
+      DANGER under both sets of rules: trains Red and Blue collide in C
+        1. move Red  # from A to Caf\u{e9}
+        2. move Red  # from Caf\u{e9} to C
+
+      FAILED: 1 danger and 0 disagreements. Every reachable state was examined (2 states).
+      """,
+  }
 }

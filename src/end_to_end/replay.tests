@@ -83,6 +83,48 @@ test "a train that's sent off the layout is reported" {
   }
 }
 
+test "a replay goes on past a disagreement under the rules that granted it, from lines with CR LF" {
+  junction = """
+    track Yard P Shed
+    track P Siding
+    switch P normal Shed reverse Siding
+    signal Y at Yard facing east
+    route To-Shed from Y over P Shed P=normal
+    route To-Siding from Y over P Siding P=reverse
+    train Shunter at Yard facing east
+    """
+  events = """
+    throw P
+    set To-Shed
+    throw P
+    cancel To-Shed
+    set To-Siding
+    set To-Shed
+    cancel To-Siding
+    move Shunter
+    cancel To-Shed
+    move Shunter
+    move Shunter
+    """
+  expect interlock("replay layout events", junction, (events + "\n").replace("\n", "\r\n")) == Run {
+    code: 1,
+    output: """
+        1. throw P           # P moves to reverse
+        2. set To-Shed       # signal Y clears, P moves to normal
+        3. throw P           # refused
+        4. cancel To-Shed    # the route is released
+        5. set To-Siding     # signal Y clears, P moves to reverse
+        6. set To-Shed       # signal Y clears, P moves to normal, granted by the old rules only
+      DISAGREEMENT: the old rules grant route To-Shed, and the new rules refuse
+        7. cancel To-Siding  # the route is released
+        8. move Shunter      # from Yard to P
+        9. cancel To-Shed    # refused
+       10. move Shunter      # from P to Shed
+       11. move Shunter      # turns round in Shed
+      """,
+  }
+}
+
 // The real old module only ever disagrees about setting a route.
 test "a disagreement about a throw, a move or a cancel is reported too" {
   (event, old_grants, headline) = each(

@@ -103,6 +103,28 @@ test "a name that two trains have moves the last to come, until that one leaves"
     """)
 }
 
+test "a name that two trains have is refused while a signal holds the last to come" {
+  junction = """
+    track A B C
+    signal Home at A facing east
+    route In from Home over B
+    entry Up at A facing east as 101
+    exit at C facing east
+    """
+  expect_retold(junction, 0, """
+      1. enter Up   # 101 arrives in A
+      2. set In     # signal Home clears
+      3. move 101   # from A to B
+      4. enter Up   # 101 arrives in A
+      5. move 101   # refused
+      6. move Up-1  # from B to C
+      7. move Up-1  # leaves from C
+      8. set In     # signal Home clears
+      9. move 101   # from A to B
+    No trouble in 9 events, but 1 was refused.
+    """)
+}
+
 test "a report uses listed names in its steps, remarks and headlines" {
   open_line = "track A B\nentry Up at A facing east as 101 103 105\nexit at B facing east"
   expect interlock("check layout", open_line) == Run {
