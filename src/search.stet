@@ -10,18 +10,15 @@ pub type Search<S: Key> {
   pub readonly states: Set<S>,
   pub readonly links: List<Link>,
   pub readonly examined: Size,
-
-  // For each examined state, the number of the state that each choice led to.
-  pub readonly edges: ProofOnly<List<List<Int?>>>,
 }
-  claim 1 <= @links.size == @states.size and @edges.size == @examined <= @links.size
+  claim 1 <= @links.size == @states.size and @examined <= @links.size
   claim @links[0].depth == 0
 
-  // Each link is a choice that was really recorded.
-  claim every id in 1..@links.size { is_recorded(@links, @edges, id) }
-
-  // No choice leads to a state that's missing, or offers a shortcut to one.
-  claim every id, row in @edges { has_no_shortcut(@links, id, row) }
+  // Each state but the start is one choice on from an earlier one, which has been examined.
+  claim every id in 1..@links.size {
+    link = @links[id]
+    link.from < id and link.from < @examined and link.depth == @links[link.from].depth + 1
+  }
 
   // States are found nearest first.
   claim every i in 0..@links.size {
@@ -30,34 +27,12 @@ pub type Search<S: Key> {
   claim @examined == @links.size
     or every link in @links { link.depth <= @links[@examined].depth + 1 }
 
-spec fn is_recorded(links: [Link], edges: [List<Int?>], id: Int) -> Bool {
-  link = links.get(id) else return false
-  row = edges.get(link.from) else return false
-  link.from < id
-    and link.choice < row.size
-    and row[link.choice] == id
-    and link.depth == links[link.from].depth + 1
-}
-
-spec fn has_no_shortcut(links: [Link], from: Int, row: [Int?]) -> Bool {
-  0 <= from < links.size and every edge in row {
-    if edge is some(id) {
-      0 <= id < links.size and links[id].depth <= links[from].depth + 1
-    }
-  }
-}
-
 pub fn Search.new<S: Key>(take start: S) -> Search<S> {
   claim result.examined == 0 and result.states.size == 1 and result.states.key_at(0) == old start
 
   var states = Set<S>()
   states.put(start)
-  Search {
-    states,
-    links: [Link { from: 0, choice: 0, depth: 0 }],
-    examined: 0,
-    edges: proof_only([]),
-  }
+  Search { states, links: [Link { from: 0, choice: 0, depth: 0 }], examined: 0 }
 }
 
 pub fn Search.is_finished(self) -> Bool { @examined == @links.size }
@@ -77,7 +52,7 @@ pub fn Search.next(self) -> read S {
 // Records where each choice leads from the next state. A choice that leads nowhere is none.
 pub fn Search.record(edit self, take successors: List<S?>) {
   require not @is_finished()
-  claim @examined == old @examined + 1 and @edges[..old @examined] == old @edges
+  claim @examined == old @examined + 1
   claim @states.size >= old @states.size
   claim every id in 0..old @states.size { @states.key_at(id) == (old @states).key_at(id) }
   claim every state: S {
@@ -88,24 +63,22 @@ pub fn Search.record(edit self, take successors: List<S?>) {
     if successor is some(state) { @states.has(state) }
   }
 
-  claim every id in old @states.size..@states.size { (old successors).has(@states.key_at(id)) }
+  // Each new state is one of the successors, and its link says which.
+  claim every id in old @states.size..@states.size {
+    @links[id].from == old @examined
+      and @links[id].choice < (old successors).size
+      and (old successors)[@links[id].choice] == @states.key_at(id)
+  }
 
   claim @links[..old @links.size] == old @links
   claim every successor in old successors {
     if successor is some(state) { @is_within(state, @links[old @examined].depth + 1) }
   }
 
-  // The edges say just what the caller said.
-  claim @edges[old @examined].size == (old successors).size
-  claim every choice, successor in old successors {
-    is_numbered(@states, successor, @edges[old @examined][choice])
-  }
-
   from = @examined
   depth = @links[from].depth + 1
-  spec var row: List<Int?> = []
   for choice, successor in take successors {
-    invariant @links.size == @states.size >= old @links.size and row.size == choice
+    invariant @links.size == @states.size >= old @links.size
     invariant every id in 0..old @links.size {
       @links[id] == (old @links)[id] and @states.key_at(id) == (old @states).key_at(id)
     }
@@ -114,46 +87,30 @@ pub fn Search.record(edit self, take successors: List<S?>) {
       @links[id].from == from
         and @links[id].depth == depth
         and @links[id].choice < choice
-        and row[@links[id].choice] == id
+        and (old successors)[@links[id].choice] == @states.key_at(id)
     }
 
-    invariant every at in 0..choice { is_numbered(@states, (old successors)[at], row[at]) }
+    invariant every earlier in (old successors)[..choice] {
+      if earlier is some(state) { @states.has(state) }
+    }
 
     if take successor is some(state) {
-      spec known = @states.position(state)
-      spec row = row + [some(known else @states.size)]
       if @states.put(state) { @links.push(Link { from, choice, depth }) }
-    } else {
-      spec row = row + [none]
     }
   }
 
-  @edges = proof_only(@edges + [row])
   @examined += 1
 }
 
-pub spec fn is_numbered<S: Key>(states: Set<S>, state: S?, number: Int?) -> Bool {
-  id = number else return state is none
-  0 <= id < states.size and state is some(it) and states.key_at(id) == it
-}
-
-// Returns the number of the state that these choices lead to from a state. That's none if one of
-// them leads nowhere, or is made in a state that hasn't been examined.
-pub spec fn follow(edges: [List<Int?>], from: Int, choices: [Size]) -> Int? {
-  first = choices.first() else return from
-  row = try edges.get(from)
-  edge = try row.get(first)
-  follow(edges, try edge, choices[1..])
-}
-
-// Returns links that lead from the start to a state. `no_way_is_shorter` says they're the fewest.
+// Returns the links by which the search first reached a state. That no other way is shorter is
+// argued in proofs/checker.stet, from what `record` claims of `is_within`.
 pub fn Search.path_to(self, id: Size) -> List<Link> {
   require id < @links.size
-  claim follow(@edges, 0, result.map(link => link.choice)) == id and result.size == @links[id].depth
+  claim is_path(@links, 0, result, id) and result.size == @links[id].depth
 
   var path = List<Link>(), at = id
   while at != 0 {
-    invariant follow(@edges, at, path.map(link => link.choice)) == id
+    invariant is_path(@links, at, path, id)
 
     path.insert(0, @links[at])
     at = @links[at].from
@@ -162,16 +119,9 @@ pub fn Search.path_to(self, id: Size) -> List<Link> {
   path
 }
 
-// Wherever some choices lead, the search has found that state, and in no more choices. So once it's
-// finished, it has examined every state that can be reached.
-pub proof fn no_way_is_shorter<S: Key>(search: Search<S>, from: Int, choices: [Size]) {
-  require 0 <= from < search.links.size
-  claim if follow(search.edges, from, choices) is some(id) {
-    0 <= id < search.links.size
-      and search.links[id].depth <= search.links[from].depth + choices.size
-  }
-
-  if choices.size > 0 and follow(search.edges, from, choices[..1]) is some(next) {
-    no_way_is_shorter(search, next, choices[1..])
-  }
+// Each link of the path is that of the state which the next one leaves, and the last is `to`'s.
+spec fn is_path(links: [Link], from: Int, path: [Link], to: Int) -> Bool {
+  first = path.first() else return from == to
+  first.from == from
+    and every at, link in path { links.get(path.get(at + 1)?.from else to) == link }
 }
