@@ -2,7 +2,6 @@
 //
 // This refuses track that couldn't be built, and names that mean nothing. It accepts any route,
 // since finding out whether the routes are safe is the checker's job.
-import unicode
 import ./layout { End, Entry, Heading, Layout, Place, Position, Route, Section, SectionId }
 import ./layout { Setting, Signal, Train }
 import ./lines { Line, Mistake }
@@ -26,47 +25,10 @@ table Keyword | form: Str {
 type Names { kind: Text, article: Text = "a", known: Set<Text> = Set() }
 
 fn Names.declare(edit self, line: Line, name: Str) {
-  if name.chars.any(c => c.is_unsafe_to_print()) {
-    fail line.mistake("a name has a character that can't be printed")
-  }
-
-  // A track line declares its sections, so a name that only looks like another would cut the track.
-  for c in name.chars {
-    if is_unseen(c) {
-      fail line.mistake("a name has the character {lines.code_point(c)}, which can't be seen")
-    }
-  }
-
-  if name.has('=') {
-    fail line.mistake("a name can't have = in it, as {name} does")
-  }
-
+  line.check_name(name)
   if not @known.add(name) {
     fail line.mistake("there's already {@article} {@kind} named {name}")
   }
-}
-
-// These are the few format characters that are drawn, such as the Arabic number sign, as ranges.
-const drawn_formats =
-  unicode.property_ranges("Prepended_Concatenation_Mark") else panic("Unicode has this property")
-
-fn is_unseen(c: Char) -> Bool {
-  if unicode.category(c) == :format {
-    return not drawn_formats.chunks(2).any(range => range[0] <= Int(c) <= range[1])
-  }
-
-  c.is_space() or unicode.is_default_ignorable(c) or is_blank_sign(c)
-}
-
-// Unicode counts these as letters, marks or symbols, and has no property that tells they're blank.
-table is_blank_sign(c: Char) -> Bool {
-  '\u{2800}'                => true  // Braille pattern blank
-  '\u{fffc}'                => true  // Object replacement character
-  '\u{13440}'..='\u{13442}' => true  // Egyptian mirror control, full blank and half blank
-  '\u{16fe4}'               => true  // Khitan small script filler
-  '\u{1bc9d}'               => true  // Duployan thick letter selector
-  '\u{1d159}'               => true  // Musical null notehead
-  else                      => false
 }
 
 fn Names.find(self, line: Line, name: Str) -> Size {
@@ -132,8 +94,9 @@ fn Draft.add(edit self, keyword: Keyword, line: Line) {
 }
 
 fn Draft.finish(take self) -> Layout {
-  for section, line in @bare_forks {
-    name = @layout.sections[section].name
+  if not @bare_forks.is_empty() {
+    name = @layout.sections[@bare_forks.key_at(0)].name
+    line = @bare_forks.value_at(0)
     fail Mistake { line, message: "the track forks at {name}, so it needs a switch line" }
   }
 

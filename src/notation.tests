@@ -61,6 +61,13 @@ test "track that couldn't be built is refused" {
   expect mistake_in("crossing B B") == "5: B can't cross itself"
 }
 
+test "of several forks that have no switch line, the first is named" {
+  expect parse("track A B\ntrack D E\ntrack D F\ntrack A C") fails Mistake {
+    line: 3,
+    message: "the track forks at D, so it needs a switch line",
+  }
+}
+
 test "trains need names and places of their own" {
   expect mistake_in("train 1 at B facing west") == "5: there's already a train named 1"
   expect mistake_in("train 2 at A facing west") == "5: train 1 is in the way"
