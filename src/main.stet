@@ -106,7 +106,7 @@ fn replay_events(options: Replay) -> Report {
     turns = replay.play(railroad, orders)
     if at > 0 { report.lines.push("") }
     report.lines.append(wording.replay_report(junction, turns, unplayed: orders.size - turns.size))
-    if turns.any(turn => not turn.troubles().is_empty()) { report.exit = :trouble }
+    if replay.had_trouble(turns) { report.exit = :trouble }
   }
 
   report

@@ -18,6 +18,9 @@ pub data Turn {
 
 pub fn Turn.troubles(self) -> List<Trouble> { @step?.troubles() else [] }
 
+// This decides both how a sequence's report ends, and the exit code.
+pub fn had_trouble(turns: [Turn]) -> Bool { turns.any(turn => not turn.troubles().is_empty()) }
+
 // True if there's a turn for each of the orders, none was refused, and the last has this trouble.
 pub spec fn ends_in(turns: [Turn], orders: [Order], trouble: Trouble) -> Bool {
   turns.size == orders.size

@@ -83,7 +83,7 @@ pub fn replay_report(junction: Layout, turns: [Turn], unplayed: Int) -> List<Tex
     for trouble in turns[at].troubles() { report.push(headline(junction, turns[at], trouble)) }
   }
 
-  if report.size == turns.size {
+  if not replay.had_trouble(turns) {
     refused = turns.count(turn => turn.step is none)
     caveat = if refused == 0 { "" } else { ", but {refused.with_noun("was", "were")} refused" }
     report.push("No trouble in {turns.size.with_noun("event", "events")}{caveat}.")
