@@ -3,8 +3,9 @@ part proofs/checker, proofs/untested
 
 import runtime
 import tasks
-import ./coverage { Coverage, Milestone, Untested }
-import ./layout { Layout, Place, Route, RouteId, SectionId, Unlocked }
+import ./caveats { Caveat }
+import ./coverage { Coverage, Milestone }
+import ./layout { Layout, Place, Route, RouteId, SectionId }
 import ./meaning { answers_as, Behavior, can_meet, causes, orders_cause }
 import ./railroad { all_events, Event, Railroad, State, Step, Trouble }
 import ./replay { Turn }
@@ -19,8 +20,7 @@ pub data Survey {
   findings: List<Finding>,  // The shortest come first.
   examined: Size,
   unexamined: Size,  // These states were found, but the search was cut short before their turn.
-  unlocked: List<Unlocked>,  // Only a pass has any.
-  untested: List<Untested>,  // Only a pass has any, since no other search can tell.
+  caveats: List<Caveat>,  // Only a pass has any.
 }
 
 pub type Verdict = passed | failed | unfinished
@@ -90,12 +90,13 @@ pub fn survey(railroad: Railroad, max_states: Size? = none) -> Survey {
     }
   }
 
+  claim if succeeds and result.verdict() != :passed { result.caveats.is_empty() }
+
   // A pass names each route that no sequence tests, once, in order and with its true reason.
-  claim if succeeds and result.verdict() != :passed { result.untested.is_empty() }
-  claim if succeeds { coverage.are_in_order(result.untested) }
+  claim if succeeds { caveats.untested_are_in_order(result.caveats) }
   claim every behavior: Behavior {
     if succeeds and answers_as(behavior) and result.verdict() == :passed {
-      names_untested(railroad.junction, behavior, result.untested)
+      names_untested(railroad.junction, behavior, result.caveats)
     }
   }
 
@@ -104,15 +105,18 @@ pub fn survey(railroad: Railroad, max_states: Size? = none) -> Survey {
     if succeeds and answers_as(behavior) and result.verdict() == :passed {
       every id, route in railroad.junction.routes {
         is_traveled(railroad.junction, behavior, route)
-          or any it in result.untested { it.route == id }
+          or caveats.names_as_untested(result.caveats, id)
       }
     }
   }
 
   // A pass names each switch that a route runs over and doesn't set, and no other.
-  claim if succeeds and result.verdict() != :passed { result.unlocked.is_empty() }
   claim if succeeds and result.verdict() == :passed {
-    every it: Unlocked { result.unlocked.has(it) == railroad.junction.is_unlocked(it) }
+    every it: Caveat {
+      if it.reason is :unlocked(_) {
+        result.caveats.has(it) == caveats.is_unlocked(railroad.junction, it)
+      }
+    }
   }
 
   // The harm, told with no word of settings: a pass that's silent on a switch that can move inside
@@ -122,7 +126,7 @@ pub fn survey(railroad: Railroad, max_states: Size? = none) -> Survey {
       every id, route in railroad.junction.routes {
         every section in route.sections {
           if meaning.is_event(railroad.junction, :throw(section)) {
-            result.unlocked.has(Unlocked { route: id, switch: section })
+            result.caveats.has(Caveat { route: id, reason: :unlocked(section) })
               or lies_still(railroad.junction, behavior, id, section)
           }
         }
@@ -176,10 +180,9 @@ pub fn survey(railroad: Railroad, max_states: Size? = none) -> Survey {
 
   examined = found.search.examined
   unexamined = found.search.links.size - examined
-  var outcome = Survey { findings, examined, unexamined, unlocked: [], untested: [] }
+  var outcome = Survey { findings, examined, unexamined, caveats: [] }
   if outcome.verdict() == :passed {
-    outcome.unlocked = railroad.junction.unlocked_switches()
-    outcome.untested = found.coverage.untested(railroad.junction)
+    outcome.caveats = caveats.of_pass(railroad.junction, found.coverage)
   }
 
   outcome
@@ -229,20 +232,27 @@ spec fn goes_well(junction: Layout, behavior: Behavior, state: State, event: Eve
     and safety.is_harmless(junction, state.scene, after.scene, meaning.moved_train(event))
 }
 
-spec fn names_untested(junction: Layout, behavior: Behavior, untested: [Untested]) -> Bool {
+spec fn names_untested(junction: Layout, behavior: Behavior, named: [Caveat]) -> Bool {
   (every route in 0..junction.routes.size {
-    can_meet(junction, behavior, route, :released) != any it in untested { it.route == route }
+    can_meet(junction, behavior, route, :released) != caveats.names_as_untested(named, route)
   })
-    and every it in untested {
-      it.route < junction.routes.size and is_first_reason(junction, behavior, it)
+    and every it in named {
+      if it.reason is :untested(missed) {
+        it.route < junction.routes.size and is_first_missed(junction, behavior, it.route, missed)
+      }
     }
 }
 
-spec fn is_first_reason(junction: Layout, behavior: Behavior, untested: Untested) -> Bool {
-  is_set = can_meet(junction, behavior, untested.route, :set)
-  is_passed = can_meet(junction, behavior, untested.route, :signal_passed)
-  is_released = can_meet(junction, behavior, untested.route, :released)
-  match untested.missed {
+spec fn is_first_missed(
+  junction: Layout,
+  behavior: Behavior,
+  route: RouteId,
+  missed: Milestone,
+) -> Bool {
+  is_set = can_meet(junction, behavior, route, :set)
+  is_passed = can_meet(junction, behavior, route, :signal_passed)
+  is_released = can_meet(junction, behavior, route, :released)
+  match missed {
     :set => not is_set
     :signal_passed => is_set and not is_passed
     :released => is_set and is_passed and not is_released

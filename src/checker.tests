@@ -10,6 +10,8 @@ const shuttle = "track A B C\ntrain 1 at A facing east"
 
 fn railroad_of(text: Str) -> Railroad { Railroad(notation.parse(text)) }
 
+fn Survey.untested(self) -> List<Caveat> { @caveats.filter(it => it.reason is :untested(_)) }
+
 test "a layout passes only if the limit lets every state be examined" {
   limit = each(0..=7)
   result = survey(railroad_of(shuttle), limit)
@@ -39,13 +41,18 @@ const cut_line = """
 
 test "only a pass has untested routes" {
   limit = each(0..=7)
-  expected: List<Untested> = if limit < 6 { [] } else { [Untested { route: 0, missed: :released }] }
-  expect survey(railroad_of(cut_line), limit).untested == expected
+  expected: List<Caveat> = if limit < 6 {
+    []
+  } else {
+    [Caveat { route: 0, reason: :untested(:released) }]
+  }
+
+  expect survey(railroad_of(cut_line), limit).untested() == expected
 
   failed = survey(
     railroad_of(cut_line + "\ntrack D E\ntrain 2 at D facing east\ntrain 3 at E facing east")
   )
-  expect failed.verdict() == :failed and failed.unexamined == 0 and failed.untested.is_empty()
+  expect failed.verdict() == :failed and failed.unexamined == 0 and failed.untested().is_empty()
 }
 
 test "a route is tested by whichever move releases it, even a turn or another train's" {
@@ -55,13 +62,14 @@ test "a route is tested by whichever move releases it, even a turn or another tr
     "track A\nundetected A\nsignal S at A facing east\nroute R from S over A\ntrain 1 at A facing east",
   )
   result = survey(railroad_of(junction))
-  expect result.verdict() == :passed and result.untested.is_empty()
+  expect result.verdict() == :passed and result.untested().is_empty()
 }
 
 test "a route isn't tested by a train that's in its last section before any passes its signal" {
   junction =
     "track A\ntrack B C\nsignal S at A facing east\nroute R from S over C\ntrain 1 at B facing east"
-  expect survey(railroad_of(junction)).untested == [Untested { route: 0, missed: :signal_passed }]
+  expect survey(railroad_of(junction)).untested()
+    == [Caveat { route: 0, reason: :untested(:signal_passed) }]
 }
 
 test "a sequence that doesn't replay is never shown" {
@@ -124,7 +132,7 @@ fn expect_model_agrees(junction: layout.Layout, result: Survey) {
     expect result.examined == agreed.states
   }
 
-  expect result.untested == if agreed.problems.is_empty() { agreed.untested } else { [] }
+  expect result.untested() == if agreed.problems.is_empty() { agreed.untested } else { [] }
 }
 
 test "each sample has the troubles that the model finds, by sequences as short" {
@@ -228,19 +236,21 @@ test "200 junctions have the troubles that the model finds, and those are of eve
 // Few drawn junctions pass, and more do with just one train.
 test "junctions that pass have the untested routes that the model finds, for every reason" {
   set_time_limit(240s)
-  var missed = List<coverage.Milestone>(), tested = 0
+  var missed = List<caveats.Reason>(), tested = 0
   for seed in 0..400 {
     var junction = junctions.draw(seed)
     junction.trains.truncate(1)
     if not model.explore(junction, :both).problems.is_empty() { continue }
     result = survey(Railroad(junction))
     expect_model_agrees(junction, result)
-    missed.append(result.untested.map(it => it.missed))
-    tested += junction.routes.size - result.untested.size
+    missed.append(result.untested().map(it => it.reason))
+    tested += junction.routes.size - result.untested().size
   }
 
   expect tested >= 10
-  for milestone in coverage.Milestone.all { expect missed.count(it => it == milestone) >= 5 }
+  for milestone in coverage.Milestone.all {
+    expect missed.count(it => it == :untested(milestone)) >= 5
+  }
 }
 
 test "a fork with open ends and random faults has the troubles that the model finds" (

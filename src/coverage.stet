@@ -6,9 +6,6 @@ import ./railroad { Event, State, Step }
 // What can happen to a route, in order. It's tested once a move has released it.
 pub type Milestone = set | signal_passed | released
 
-// `missed` is the first milestone that no sequence of events brings the route to.
-pub data Untested { route: RouteId, missed: Milestone }
-
 pub type Coverage { pub readonly met: Set<(RouteId, Milestone)> }
 
 pub fn Coverage.new() -> Coverage { Coverage { met: Set() } }
@@ -72,36 +69,8 @@ fn Coverage.note_step(edit self, junction: Layout, before: State, event: Event, 
   }
 }
 
-// Returns the routes that no move released, in the layout's order.
-pub fn Coverage.untested(self, junction: Layout) -> List<Untested> {
-  claim are_in_order(result)
-  claim every it in result {
-    it.route < junction.routes.size
-      and not @met.has((it.route, :released))
-      and it.missed == @first_missed(it.route)
-  }
-
-  claim every route in 0..junction.routes.size {
-    @met.has((route, :released)) or any it in result { it.route == route }
-  }
-
-  var untested = List<Untested>()
-  for route in 0..junction.routes.size {
-    if @met.has((route, :released)) { continue }
-    untested.push(Untested { route, missed: @first_missed(route) })
-  }
-
-  untested
-}
-
-// No route comes twice, or before one whose `route` line is above its own.
-pub spec fn are_in_order(untested: [Untested]) -> Bool {
-  every at, it in untested {
-    every earlier in 0..at { untested[earlier].route < it.route }
-  }
-}
-
-fn Coverage.first_missed(self, route: RouteId) -> Milestone {
+// This is asked only of a route that no move released.
+pub fn Coverage.first_missed(self, route: RouteId) -> Milestone {
   if not @met.has((route, :set)) { return :set }
   if not @met.has((route, :signal_passed)) { :signal_passed } else { :released }
 }

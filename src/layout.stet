@@ -41,9 +41,6 @@ pub data Route {
   conflicts: List<RouteId> = [],  // Only the old rules read these.
 }
 
-// A switch that a route lists among its sections and doesn't set. No rules hold it for that route.
-pub data Unlocked { route: RouteId, switch: SectionId }
-
 pub data Layout {
   sections: List<Section> = [],
   crossings: List<(SectionId, SectionId)> = [],
@@ -84,34 +81,4 @@ pub fn Layout.fouls(self, a: SectionId, b: SectionId) -> Bool {
   claim result == (a == b or any pair in @crossings { pair == (a, b) or pair == (b, a) })
 
   a == b or @crossings.has((a, b)) or @crossings.has((b, a))
-}
-
-// These are in the order of the routes, and then of each route's sections.
-pub fn Layout.unlocked_switches(self) -> List<Unlocked> {
-  claim every it: Unlocked { result.has(it) == @is_unlocked(it) }
-
-  var found = List<Unlocked>()
-  for id, route in @routes {
-    for at, section in route.sections {
-      invariant every it: Unlocked {
-        found.has(it)
-          == (@is_unlocked(it)
-            and (it.route < id or (it.route == id and route.sections[..at].has(it.switch))))
-      }
-
-      if @sections[section].is_switch() and not route.settings.any(it => it.switch == section) {
-        found.push(Unlocked { route: id, switch: section })
-      }
-    }
-  }
-
-  found
-}
-
-pub spec fn Layout.is_unlocked(self, it: Unlocked) -> Bool {
-  @routes.get(it.route) is some(route)
-    and route.sections.has(it.switch)
-    and @sections.get(it.switch) is some(section)
-    and (section.west is :fork(_, _) or section.east is :fork(_, _))
-    and every setting in route.settings { setting.switch != it.switch }
 }

@@ -3,7 +3,7 @@
 //
 // Unlike the checker, it explores each set of rules by itself, so it also tests that running them
 // side by side loses nothing.
-import ./coverage { Untested }
+import ./caveats { Caveat }
 import ./layout { Heading, Layout, Place }
 import ./railroad { Problem, Rules }
 import ./request { Request }
@@ -19,7 +19,7 @@ data World {
 
 // How many states some rules can reach, the fewest events that lead to each problem, and the routes
 // that no sequence tests.
-pub data Reach { states: Int, problems: Map<Problem, Int>, untested: List<Untested> }
+pub data Reach { states: Int, problems: Map<Problem, Int>, untested: List<Caveat> }
 
 // A request that was granted, and the worlds before and after it.
 data Change { world: World, request: Request, next: World }
@@ -62,16 +62,16 @@ pub fn explore(junction: Layout, rules: Rules) -> Reach {
   Reach { states: seen.size, problems, untested: untested(junction, changes) }
 }
 
-fn untested(junction: Layout, changes: [Change]) -> List<Untested> {
-  var found = List<Untested>()
+fn untested(junction: Layout, changes: [Change]) -> List<Caveat> {
+  var found = List<Caveat>()
   for id, route in junction.routes {
     moves = changes.filter(it => it.world.set[id] and it.request is :proceed(_, _))
     if not changes.any(it => it.next.set[id]) {
-      found.push(Untested { route: id, missed: :set })
+      found.push(Caveat { route: id, reason: :untested(:set) })
     } else if not moves.any(it => it.request is :proceed(from, _) and from == route.signal) {
-      found.push(Untested { route: id, missed: :signal_passed })
+      found.push(Caveat { route: id, reason: :untested(:signal_passed) })
     } else if moves.all(it => it.next.set[id]) {
-      found.push(Untested { route: id, missed: :released })
+      found.push(Caveat { route: id, reason: :untested(:released) })
     }
   }
 

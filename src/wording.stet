@@ -1,8 +1,8 @@
 // Retells events and their troubles in the layout's own names.
 import unicode
+import ./caveats { Caveat, Reason }
 import ./checker { Survey }
-import ./coverage { Untested }
-import ./layout { Layout, Place, SectionId, Unlocked }
+import ./layout { Layout, Place, RouteId, SectionId }
 import ./naming { Arrival }
 import ./railroad { Rules, Trouble }
 import ./replay { Turn }
@@ -17,25 +17,20 @@ pub fn check_report(junction: Layout, survey: Survey) -> List<Text> {
     report.push("")
   }
 
-  for unlocked in survey.unlocked { report.push(unlocked_line(junction, unlocked)) }
-  for untested in survey.untested { report.push(untested_line(junction, untested)) }
-  if not survey.unlocked.is_empty() or not survey.untested.is_empty() { report.push("") }
+  for caveat in survey.caveats { report.push(caveat_line(junction, caveat)) }
+  if not survey.caveats.is_empty() { report.push("") }
   report.push(summary(survey))
   report
 }
 
-fn unlocked_line(junction: Layout, unlocked: Unlocked) -> Text {
-  name = junction.routes[unlocked.route].name
-  switch = section_name(junction, unlocked.switch)
-  "UNLOCKED: route {name} runs over switch {switch}, and doesn't set it"
-}
-
-fn untested_line(junction: Layout, untested: Untested) -> Text {
-  name = junction.routes[untested.route].name
-  match untested.missed {
-    :set => "UNTESTED: route {name} can never be set"
-    :signal_passed => "UNTESTED: no train passes the signal on route {name}"
-    :released => "UNTESTED: no train reaches the end of route {name}"
+fn caveat_line(junction: Layout, caveat: Caveat) -> Text {
+  name = junction.routes[caveat.route].name
+  match caveat.reason {
+    :unlocked(switch) =>
+      "UNLOCKED: route {name} runs over switch {section_name(junction, switch)}, and doesn't set it"
+    :untested(:set) => "UNTESTED: route {name} can never be set"
+    :untested(:signal_passed) => "UNTESTED: no train passes the signal on route {name}"
+    :untested(:released) => "UNTESTED: no train reaches the end of route {name}"
   }
 }
 
@@ -54,25 +49,27 @@ fn summary(survey: Survey) -> Text {
   }
 
   match survey.verdict() {
-    :passed => "PASSED: no danger and no disagreement{caveats(survey)}. {extent}"
+    :passed => "PASSED: no danger and no disagreement{caveat_counts(survey.caveats)}. {extent}"
     :failed => "FAILED: {found}. {extent}"
     :unfinished => "UNFINISHED: no trouble so far. {extent}"
   }
 }
 
-// Counts the routes that a pass has named, if there are any.
-fn caveats(survey: Survey) -> Text {
-  var parts = List<Text>()
-  if not survey.unlocked.is_empty() {
-    routes = Set.of(survey.unlocked.map(it => it.route))
-    parts.push("{routes.size.with_noun("route leaves", "routes leave")} a switch unlocked")
+// Counts the routes that a pass has named for each kind of caveat, if there are any.
+fn caveat_counts(named: [Caveat]) -> Text {
+  var routes = Map<(Str, Str), Set<RouteId>>()
+  for it in named {
+    _ = routes.get_or_insert(counted_as(it.reason), Set()).add(it.route)
   }
 
-  if not survey.untested.is_empty() {
-    parts.push("{survey.untested.size.with_noun("route is", "routes are")} untested")
-  }
-
+  parts = routes.map(((one, many), ids) => ids.size.with_noun(one, many))
   if parts.is_empty() { "" } else { ", but {parts.join(" and ")}" }
+}
+
+// What a summary says of one route that has this kind of caveat, and of several.
+table counted_as(reason: Reason) -> (Str, Str) {
+  :unlocked(_) => ("route leaves a switch unlocked", "routes leave a switch unlocked")
+  :untested(_) => ("route is untested", "routes are untested")
 }
 
 // `unplayed` is the number of events that came after a danger.
