@@ -5,11 +5,12 @@ import runtime
 import tasks
 import ./caveats { Caveat }
 import ./coverage { Coverage, Milestone }
+import ./event { Event, Order }
 import ./layout { Layout, Place, Route, RouteId, SectionId }
 import ./meaning { answers_as, Behavior, can_meet, causes, orders_cause }
-import ./railroad { all_events, Event, Railroad, State, Step, Trouble }
+import ./railroad { all_events, Railroad, State, Step, Trouble }
 import ./replay { Turn }
-import ./roster { Order, Roster }
+import ./roster { Roster }
 import ./safety { Scene }
 import ./search { Search }
 

@@ -1,7 +1,8 @@
 // Keeps track of how far each route has been tried, so that a pass can say which it never tested.
+import ./event { Event }
 import ./layout { Layout, RouteId }
 import ./meaning { is_milestone }
-import ./railroad { Event, State, Step }
+import ./railroad { State, Step }
 
 // What can happen to a route, in order. It's tested once a move has released it.
 pub type Milestone = set | signal_passed | released

@@ -1,7 +1,7 @@
 // The new route-locking rules. They have no table of conflicts, and work out from each route's
 // sections and switches which others it locks out.
+import ./event { Request }
 import ./layout { Layout, Place, Position, Route, RouteId, SectionId }
-import ./request { Request }
 
 // A route is `cleared` while its signal shows proceed, and `in_use` once a train has passed that.
 pub type Stage = idle | cleared | in_use

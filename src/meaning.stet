@@ -3,13 +3,12 @@
 // It's written from README.md, and mustn't be merged with the code in railroad.stet that it checks.
 // The new rules are as locking.stet specifies them, and it takes the old module as it finds it.
 import ./coverage { Milestone }
+import ./event { Event, Order, Request }
 import ./layout { Layout, Place, Position, RouteId, SectionId, Setting, TrainId }
 import ./locking { Locks, Panel }
 import ./naming { Arrival, Listing, Name }
 import ./old_module { Relays, Yard }
-import ./railroad { Event, State, Step, Trouble }
-import ./request { Request }
-import ./roster { Order }
+import ./railroad { State, Step, Trouble }
 import ./safety { Scene }
 
 // One way that the old module could behave, as a table of its answers. It may be right or wrong.

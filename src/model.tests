@@ -4,9 +4,9 @@
 // Unlike the checker, it explores each set of rules by itself, so it also tests that running them
 // side by side loses nothing.
 import ./caveats { Caveat }
+import ./event { Request }
 import ./layout { Heading, Layout, Place }
 import ./railroad { Problem, Rules }
-import ./request { Request }
 
 // `arrivals` says for each section which way the arrival in it faces, if it has one.
 data World {

@@ -2,8 +2,8 @@
 //
 // A Yard only holds the layout. Everything that changes is passed in and out, so that the search
 // can come back to any state.
+import ./event { Request }
 import ./layout { Layout, Place, Position, SectionId }
-import ./request { Request }
 
 pub foreign type Yard
 

@@ -1,13 +1,11 @@
 // Plays one event on a junction under both sets of rules. The old module says where a train goes,
 // each set of rules gives its verdict, and whatever is granted is looked over for dangers.
-import ./layout { EntryId, Layout, Place, Position, RouteId, SectionId, TrainId }
+import ./event { Event, Request }
+import ./layout { Layout, Place, Position, SectionId, TrainId }
 import ./locking { Locks, Panel }
 import ./meaning { answers_as, Behavior }
 import ./old_module { Relays, Yard }
-import ./request { Request }
 import ./safety { Danger, Scene }
-
-pub type Event = set(RouteId) | cancel(RouteId) | throw(SectionId) | enter(EntryId) | move(TrainId)
 
 // Both sets of rules are in charge until they disagree. Then the set that granted the request
 // carries on alone. A refusal changes nothing, so the other set carries on from the state before.
@@ -25,10 +23,6 @@ pub type Problem = danger(Danger) | disagreement(Request)
 pub data Trouble { problem: Problem, rules: Rules }
 
 pub type Railroad { pub readonly junction: Layout, yard: Yard }
-
-pub fn Event.mover(self) -> TrainId? {
-  if self is :move(train) { train } else { none }
-}
 
 pub fn State.rules(self) -> Rules {
   if @locks is none { :old_only } else if @relays is none { :new_only } else { :both }

@@ -1,10 +1,11 @@
 // Reads sequences of events, and plays each from the start.
+import ./event { Event, Order }
 import ./layout { EntryId, Layout }
 import ./lines { Line, Mistake }
 import ./meaning { answers_as, are_orders, Behavior, orders_cause }
 import ./naming { Arrival, Listing }
-import ./railroad { Event, Railroad, State, Step, Trouble }
-import ./roster { Order, Roster }
+import ./railroad { Railroad, State, Step, Trouble }
+import ./roster { Roster }
 import ./safety { Scene }
 
 // One order as it was played.

@@ -1,13 +1,10 @@
 // Keeps track of which train has which name. A state knows an arrival only by where it stands, so
 // the names are put on as a sequence is played.
-import ./layout { EntryId, Layout, Place, RouteId, SectionId }
+import ./event { Event, Order }
+import ./layout { EntryId, Layout, Place }
 import ./meaning { Reading }
 import ./naming { Arrival, Name }
-import ./railroad { Event }
 import ./safety { Scene }
-
-// An event as it's written, with its train's name.
-pub type Order = set(RouteId) | cancel(RouteId) | throw(SectionId) | enter(EntryId) | move(Name)
 
 pub type Roster {
   // Those that haven't left, in the order that they came.

@@ -2,11 +2,11 @@
 import unicode
 import ./caveats { Caveat, Reason }
 import ./checker { Survey }
+import ./event { Request }
 import ./layout { Layout, Place, RouteId, SectionId }
 import ./naming { Arrival }
 import ./railroad { Rules, Trouble }
 import ./replay { Turn }
-import ./request { Request }
 import ./safety { Danger }
 
 pub fn check_report(junction: Layout, survey: Survey) -> List<Text> {
