@@ -137,10 +137,15 @@ pub fn spell(junction: Layout, order: Order) -> Text {
 
 // Returns every order but the moves of arrivals by number, of which there's no end.
 fn fixed_orders(junction: Layout) -> List<Order> {
-  start = Scene { trains: junction.trains.map(train => some(train.start)), positions: [] }
-  var orders =
-    railroad.all_events(junction, start).map(event => Roster().order_for(junction, start, event))
+  var orders = List<Order>()
+  for route in 0..junction.routes.size { orders.append([:set(route), :cancel(route)]) }
+  for id, section in junction.sections {
+    if section.is_switch() { orders.push(:throw(id)) }
+  }
+
+  for train in 0..junction.trains.size { orders.push(:move(:own(train))) }
   for entry, it in junction.entries {
+    orders.push(:enter(entry))
     for position in 0..it.timetable.size {
       orders.push(:move(:listed(Listing { entry, position })))
     }

@@ -1,3 +1,4 @@
+import ./junctions
 import ./lines { Mistake }
 import ./notation
 import ./samples
@@ -8,6 +9,15 @@ test "every event reads back as it's written" {
   expect events.size == 8 + 2 + 2 + 8
   expect parse(junction, events.map(event => spell(junction, event)).join("\n")) == [events]
   expect parse(junction, "\n  12. move   Blue  # East to P2\n") == [[:move(:own(1))]]
+}
+
+test "a replay reads just the events that a search tries at the start" {
+  for seed in 0..100 {
+    junction = junctions.draw_open(seed)
+    scene = Railroad(junction).start().scene
+    tried = railroad.all_events(junction, scene).map(it => Roster().order_for(junction, scene, it))
+    expect Set.of(fixed_orders(junction)) == Set.of(tried)
+  }
 }
 
 test "only an event that's numbered 1 begins another sequence" {

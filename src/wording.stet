@@ -4,7 +4,7 @@ import ./caveats { Caveat, Reason }
 import ./checker { Survey }
 import ./event { Request }
 import ./layout { Layout, Place, RouteId, SectionId }
-import ./naming { Arrival }
+import ./naming { Arrival, Name }
 import ./railroad { Rules, Trouble }
 import ./replay { Turn }
 import ./safety { Danger }
@@ -115,7 +115,7 @@ fn remarks(junction: Layout, turn: Turn) -> Text {
     :cancel(_) => parts.push("the route is released")
     :throw(_) => {}
     :enter(entry) => {
-      name = arrival_name(junction, Arrival { entry, number: turn.roster.count_at(entry) })
+      name = train_name(junction, :arrival(Arrival { entry, number: turn.roster.count_at(entry) }))
       parts.push(
         "{name} arrives in {section_name(junction, junction.entries[entry].place.section)}"
       )
@@ -219,11 +219,14 @@ table rules_name(rules: Rules) -> Str {
 
 fn moving_train(junction: Layout, turn: Turn) -> Text {
   :move(name) = turn.order else panic("only a move can take a train the wrong way")
-  "train {if name is :arrival(it) { arrival_name(junction, it) } else { name.spell(junction) }}"
+  "train {train_name(junction, name)}"
 }
 
-fn arrival_name(junction: Layout, arrival: Arrival) -> Text {
-  arrival.name(junction).spell(junction)
+// A step may move an arrival by its number, as in `move Up-1`. A remark or a headline doesn't have
+// to replay, so it always gives the train's listed name, if it has one.
+fn train_name(junction: Layout, name: Name) -> Text {
+  usual = if name is :arrival(arrival) { arrival.name(junction) } else { name }
+  usual.spell(junction)
 }
 
 // Names the trains that are in these sections after a turn, the layout's own first.
@@ -237,7 +240,7 @@ fn trains_in(junction: Layout, turn: Turn, sections: [SectionId]) -> Text {
   }
 
   for arrival, place in turn.roster.places {
-    if sections.has(place.section) { names.push(arrival_name(junction, arrival)) }
+    if sections.has(place.section) { names.push(train_name(junction, :arrival(arrival))) }
   }
 
   "{if names.size == 1 { "train" } else { "trains" }} {names.join(" and ")}"
