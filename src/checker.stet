@@ -493,7 +493,7 @@ fn orders_to(junction: Layout, search: Search<State>, sighting: Sighting) -> Lis
     scene = search.states.key_at(id).scene
     order = names.order_for(junction, scene, all_events(junction, scene)[choice])
     if choices.get(at + 1) is some((next, _)) {
-      names.note(junction, order, new_place(scene, search.states.key_at(next).scene))
+      names.note(junction, order, destination(scene, search.states.key_at(next).scene))
     }
 
     orders.push(order)
@@ -502,8 +502,12 @@ fn orders_to(junction: Layout, search: Search<State>, sighting: Sighting) -> Lis
   orders
 }
 
-// A move that's safe ends where no train stood, unless it takes its train off the layout.
-fn new_place(before: Scene, after: Scene) -> Place? {
+// Returns where a move on the search's path took its train, or none if it left the layout.
+//
+// `replay.play` reads that from the step, but here there's none. To save memory, the search keeps
+// only settled states, whose arrivals have been renumbered, and asking the old module again would
+// slow a report. Every move on a path is safe, so it ends at the one place where no train stood.
+fn destination(before: Scene, after: Scene) -> Place? {
   try after.trains.first_where(train => train is not none and not before.trains.has(train))
 }
 

@@ -92,6 +92,26 @@ test "a sequence is never shown if its replay refuses or doesn't reach one of it
   expect confirm(held, trouble, [:move(:own(0)), :move(:own(0))], crash) fails DidNotReplay { .. }
 }
 
+test "two settled states tell where a safe move took its train, just as its step does" {
+  var renumbered = 0
+  for seed in 0..100 {
+    junction = junctions.draw_open(seed)
+    open = Railroad(junction)
+    for state in explore(open, 30).search.states {
+      events = all_events(junction, state.scene)
+      for at, outcome in open.play(state, events) {
+        (:move(train), some(step)) = (events[at], outcome) else continue
+        if not step.dangers.is_empty() { continue }
+        (to, after) = (step.after.scene.trains[train], step.after.settled(junction).scene)
+        expect destination(state.scene, after) == to
+        if after.place_of(train) != to { renumbered += 1 }
+      }
+    }
+  }
+
+  expect renumbered >= 20
+}
+
 // Returns the length of the shortest sequence that's shown for each problem that passes a test.
 fn shortest(result: Survey, is_wanted: fn(Trouble) -> Bool) -> Map<railroad.Problem, Int> {
   var lengths = Map<railroad.Problem, Int>()
