@@ -1,5 +1,5 @@
 // Explores every state that a junction can reach, and finds the shortest way to each trouble.
-part proofs/checker, proofs/untested
+part promises, proofs/checker, proofs/untested
 
 import runtime
 import tasks
@@ -40,98 +40,27 @@ pub fn Survey.verdict(self) -> Verdict {
 
 // Stops early after examining `max_states`, if its task is canceled, or if memory runs short.
 pub fn survey(railroad: Railroad, max_states: Size? = none) -> Survey {
-  claim if succeeds and result.verdict() == :passed {
-    any explore(_, _) returned found { found.search.is_finished() and found.sightings.is_empty() }
-  }
+  spec junction = railroad.junction
 
-  // The counts are the search's own, and states are left over only if it was told to stop.
-  claim if succeeds {
-    any explore(_, _) returned found {
-      result.examined == found.search.examined
-        and result.examined + result.unexamined == found.search.states.size
-    }
-  }
-
-  claim if succeeds and result.unexamined > 0 {
-    max_states == result.examined or may_go_on returned false
-  }
-
-  // Each sequence has been replayed, with no event refused, and that ended in its trouble.
-  claim if succeeds {
-    every finding in result.findings { is_replayed(railroad.junction, finding) }
-  }
-
-  // It really causes that trouble, so by the claim on `replay.play`, every later replay does too.
-  claim every behavior: Behavior {
-    if succeeds and answers_as(behavior) {
-      every finding in result.findings {
-        orders_cause(railroad.junction, behavior, finding.orders(), finding.trouble)
-      }
-    }
-  }
-
-  // No sequence causes that trouble in fewer events, even if the search was cut short.
-  claim every behavior: Behavior {
-    if succeeds and answers_as(behavior) {
-      every finding in result.findings { is_shortest(railroad.junction, behavior, finding) }
-    }
-  }
-
-  // A finished search reports whatever trouble any sequence causes, so a pass says that none does.
-  claim every behavior: Behavior {
-    if succeeds and answers_as(behavior) and result.unexamined == 0 {
-      reports_all(railroad.junction, behavior, result.findings)
-    }
-  }
-
-  // The harm, told with no word of troubles or findings.
-  claim every behavior: Behavior {
-    if succeeds and answers_as(behavior) and result.verdict() == :passed {
-      is_safe_and_agreed(railroad.junction, behavior)
-    }
-  }
-
-  claim if succeeds and result.verdict() != :passed { result.caveats.is_empty() }
-
-  // A pass names each route that no sequence tests, once, in order and with its true reason.
+  // promises.stet defines each term. These hold even if the old module's answers vary.
+  claim if succeeds { passes_only_when_finished(result) }
+  claim if succeeds { has_true_counts(result) }
+  claim if succeeds { stops_only_when_told(result, max_states) }
+  claim if succeeds { findings_were_replayed(junction, result.findings) }
+  claim if succeeds { only_a_pass_has_caveats(result) }
   claim if succeeds { caveats.untested_are_in_order(result.caveats) }
-  claim every behavior: Behavior {
-    if succeeds and answers_as(behavior) and result.verdict() == :passed {
-      names_untested(railroad.junction, behavior, result.caveats)
-    }
-  }
+  claim if succeeds { names_unlocked_switches(junction, result) }
+  claim if succeeds { unnamed_switches_lie_still(junction, result) }
 
-  // The harm, told with no word of locks: a pass that's silent on a route that no train could use.
+  // These hold as long as it always gives the same answer to the same question.
   claim every behavior: Behavior {
-    if succeeds and answers_as(behavior) and result.verdict() == :passed {
-      every id, route in railroad.junction.routes {
-        is_traveled(railroad.junction, behavior, route)
-          or caveats.names_as_untested(result.caveats, id)
-      }
-    }
-  }
-
-  // A pass names each switch that a route runs over and doesn't set, and no other.
-  claim if succeeds and result.verdict() == :passed {
-    every it: Caveat {
-      if it.reason is :unlocked(_) {
-        result.caveats.has(it) == caveats.is_unlocked(railroad.junction, it)
-      }
-    }
-  }
-
-  // The harm, told with no word of settings: a pass that's silent on a switch that can move inside
-  // a route that's set.
-  claim every behavior: Behavior {
-    if succeeds and result.verdict() == :passed {
-      every id, route in railroad.junction.routes {
-        every section in route.sections {
-          if meaning.is_event(railroad.junction, :throw(section)) {
-            result.caveats.has(Caveat { route: id, reason: :unlocked(section) })
-              or lies_still(railroad.junction, behavior, id, section)
-          }
-        }
-      }
+    if succeeds and answers_as(behavior) {
+      findings_are_real(junction, behavior, result.findings)
+        and findings_are_shortest(junction, behavior, result.findings)
+        and finds_every_trouble(junction, behavior, result)
+        and passes_only_when_safe(junction, behavior, result)
+        and names_untested_routes(junction, behavior, result)
+        and unnamed_routes_are_traveled(junction, behavior, result)
     }
   }
 
@@ -140,45 +69,15 @@ pub fn survey(railroad: Railroad, max_states: Size? = none) -> Survey {
   for trouble, sighting in found.sightings {
     // This is what makes a finding as short as the way to its first sighting.
     invariant every finding in findings { is_as_sighted(found, finding) }
+    invariant every behavior: Behavior {
+      if answers_as(behavior) { findings_are_real(railroad.junction, behavior, findings) }
+    }
 
     orders = orders_to(railroad.junction, found.search, sighting)
     findings.push(confirm(railroad, trouble, orders, sighting.step))
   }
 
-  prove every behavior: Behavior {
-    if answers_as(behavior) {
-      is_complete_and_shortest(railroad.junction, behavior, found, findings)
-    }
-  } by {
-    findings_are_right(railroad.junction, behavior, found, findings)
-  }
-
-  prove every behavior: Behavior {
-    if answers_as(behavior) and found.search.is_finished() and found.sightings.is_empty() {
-      is_safe_and_agreed(railroad.junction, behavior)
-    }
-  } by {
-    pass_is_safe(railroad.junction, behavior, found)
-  }
-
-  prove every behavior: Behavior {
-    if answers_as(behavior) and found.search.is_finished() {
-      is_exact(railroad.junction, behavior, found.coverage)
-    }
-  } by {
-    coverage_is_exact(railroad.junction, behavior, found)
-  }
-
-  prove every behavior: Behavior {
-    every id, route in railroad.junction.routes {
-      if can_meet(railroad.junction, behavior, id, :released) {
-        is_traveled(railroad.junction, behavior, route)
-      }
-    }
-  } by {
-    released_is_traveled(railroad.junction, behavior, id)
-  }
-
+  proof survey_is_right(railroad.junction, found, findings)
   examined = found.search.examined
   unexamined = found.search.links.size - examined
   var outcome = Survey { findings, examined, unexamined, caveats: [] }
@@ -187,116 +86,6 @@ pub fn survey(railroad: Railroad, max_states: Size? = none) -> Survey {
   }
 
   outcome
-}
-
-spec fn is_replayed(junction: Layout, finding: Finding) -> Bool {
-  meaning.are_orders(junction, finding.orders())
-    and replay.ends_in(finding.turns, finding.orders(), finding.trouble)
-}
-
-spec fn is_shortest(junction: Layout, behavior: Behavior, finding: Finding) -> Bool {
-  every events: List<Event> {
-    if causes(junction, behavior, events, finding.trouble) { finding.turns.size <= events.size }
-  }
-}
-
-// A finding under both sets of rules also stands for the same problem under either set alone.
-spec fn reports_all(junction: Layout, behavior: Behavior, findings: [Finding]) -> Bool {
-  every events: List<Event> {
-    every trouble: Trouble {
-      if causes(junction, behavior, events, trouble) {
-        any finding in findings {
-          (finding.trouble == trouble or finding.trouble == Trouble { ..trouble, rules: :both })
-            and finding.turns.size <= events.size
-        }
-      }
-    }
-  }
-}
-
-// Whatever has happened so far, both sets of rules grant the same events, and those are harmless.
-spec fn is_safe_and_agreed(junction: Layout, behavior: Behavior) -> Bool {
-  every events: List<Event> {
-    if meaning.are_events(junction, events)
-        and meaning.reached(junction, behavior, events) is some(state) {
-      every event: Event {
-        if meaning.is_event(junction, event) { goes_well(junction, behavior, state, event) }
-      }
-    }
-  }
-}
-
-spec fn goes_well(junction: Layout, behavior: Behavior, state: State, event: Event) -> Bool {
-  after = meaning.state_after(junction, behavior, state, event) else return true
-  after.relays is not none
-    and after.locks is not none
-    and safety.is_harmless(junction, state.scene, after.scene, meaning.moved_train(event))
-}
-
-spec fn names_untested(junction: Layout, behavior: Behavior, named: [Caveat]) -> Bool {
-  (every route in 0..junction.routes.size {
-    can_meet(junction, behavior, route, :released) != caveats.names_as_untested(named, route)
-  })
-    and every it in named {
-      if it.reason is :untested(missed) {
-        it.route < junction.routes.size and is_first_missed(junction, behavior, it.route, missed)
-      }
-    }
-}
-
-spec fn is_first_missed(
-  junction: Layout,
-  behavior: Behavior,
-  route: RouteId,
-  missed: Milestone,
-) -> Bool {
-  is_set = can_meet(junction, behavior, route, :set)
-  is_passed = can_meet(junction, behavior, route, :signal_passed)
-  is_released = can_meet(junction, behavior, route, :released)
-  match missed {
-    :set => not is_set
-    :signal_passed => is_set and not is_passed
-    :released => is_set and is_passed and not is_released
-  }
-}
-
-// Some train can move on from the route's signal, and some train can move into its last section.
-spec fn is_traveled(junction: Layout, behavior: Behavior, route: Route) -> Bool {
-  (any to: SectionId? { can_move(junction, behavior, route.signal, to) })
-    and route.sections.last() is some(last)
-    and any from: Place { can_move(junction, behavior, from, last) }
-}
-
-// `to` is none for a move off the layout.
-spec fn can_move(junction: Layout, behavior: Behavior, from: Place, to: SectionId?) -> Bool {
-  any events: List<Event> {
-    meaning.are_events(junction, events)
-      and meaning.reached(junction, behavior, events) is some(state)
-      and any train, place in state.scene.trains {
-        place == from
-          and meaning.state_after(junction, behavior, state, :move(train)) is some(after)
-          and after.scene.place_of(train)?.section == to
-      }
-  }
-}
-
-// While the route is set, nothing that the new rules grant moves the switch.
-spec fn lies_still(
-  junction: Layout,
-  behavior: Behavior,
-  route: RouteId,
-  switch: SectionId,
-) -> Bool {
-  every state: State {
-    every event: Event {
-      if state.locks is some(locks)
-          and locks.stages.get(route) is some(:cleared | :in_use)
-          and meaning.state_after(junction, behavior, state, event) is some(after)
-          and after.locks is not none {
-        after.scene.positions.get(switch) == state.scene.positions.get(switch)
-      }
-    }
-  }
 }
 
 // Where a trouble was first seen: in which state, after which of the events, and in what step.

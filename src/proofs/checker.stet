@@ -287,3 +287,47 @@ proof fn pass_is_safe(junction: Layout, behavior: Behavior, found: Exploration) 
     all_goes_well(junction, behavior, found, events)
   }
 }
+
+// All that `survey` needs to know of an exploration, and of the findings that were made from it.
+proof fn survey_is_right(junction: Layout, found: Exploration, findings: [Finding]) {
+  require every finding in findings { is_as_sighted(found, finding) }
+  require every seen, _ in found.sightings {
+    any finding in findings { finding.trouble == seen }
+  }
+
+  claim every behavior: Behavior {
+    if is_thorough(junction, behavior, found) {
+      is_complete_and_shortest(junction, behavior, found, findings)
+    }
+  } by {
+    findings_are_right(junction, behavior, found, findings)
+  }
+
+  claim every behavior: Behavior {
+    if is_thorough(junction, behavior, found)
+        and found.search.is_finished()
+        and found.sightings.is_empty() {
+      is_safe_and_agreed(junction, behavior)
+    }
+  } by {
+    pass_is_safe(junction, behavior, found)
+  }
+
+  claim every behavior: Behavior {
+    if is_thorough(junction, behavior, found)
+        and is_covered(junction, behavior, found)
+        and found.search.is_finished() {
+      is_exact(junction, behavior, found.coverage)
+    }
+  } by {
+    coverage_is_exact(junction, behavior, found)
+  }
+
+  claim every behavior: Behavior {
+    every id, route in junction.routes {
+      if can_meet(junction, behavior, id, :released) { is_traveled(junction, behavior, route) }
+    }
+  } by {
+    released_is_traveled(junction, behavior, id)
+  }
+}
