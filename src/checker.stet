@@ -1,5 +1,5 @@
 // Explores every state that a junction can reach, and finds the shortest way to each trouble.
-part promises, proofs/checker, proofs/untested
+part promises, proofs/checker, proofs/reachable, proofs/untested
 
 import runtime
 import tasks
@@ -70,14 +70,14 @@ pub fn survey(railroad: Railroad, max_states: Size? = none) -> Survey {
     // This is what makes a finding as short as the way to its first sighting.
     invariant every finding in findings { is_as_sighted(found, finding) }
     invariant every behavior: Behavior {
-      if answers_as(behavior) { findings_are_real(railroad.junction, behavior, findings) }
+      if answers_as(behavior) { findings_are_real(junction, behavior, findings) }
     }
 
     orders = orders_to(railroad.junction, found.search, sighting)
     findings.push(confirm(railroad, trouble, orders, sighting.step))
   }
 
-  proof survey_is_right(railroad.junction, found, findings)
+  proof survey_is_right(junction, found, findings)
   examined = found.search.examined
   unexamined = found.search.links.size - examined
   var outcome = Survey { findings, examined, unexamined, caveats: [] }
@@ -94,102 +94,46 @@ data Sighting { from: Size, choice: Size, step: Step }
 data Exploration { search: Search<State>, sightings: Map<Trouble, Sighting>, coverage: Coverage }
 
 fn explore(railroad: Railroad, max_states: Size?) -> Exploration {
-  claim any Railroad.start(_) returned start { result.search.states.key_at(0) == start }
+  spec junction = railroad.junction
 
-  claim result.search.examined == result.search.links.size
+  // These speak of the calls that were really made, so they hold even if the old module's answers
+  // vary. Then no Behavior fits, and the last claim says nothing, so it doesn't replace them.
+  claim any Railroad.start(_) returned start { result.search.states.key_at(0) == start }
+  claim result.search.is_finished()
     or max_states == result.search.examined
     or may_go_on returned false
+  claim played_every_event(junction, result.search)
+  claim kept_every_safe_step(junction, result.search)
+  claim if result.sightings.is_empty() { played_no_trouble() }
+  claim is_consistent(junction, result)
 
-  claim every state in result.search.states { state.keeps_routes_apart(railroad.junction) }
-
-  claim every trouble, sighting in result.sightings { sighting.step.has(trouble) }
-
-  claim every _, sighting in result.sightings { sighting.from < result.search.examined }
+  // If it does repeat its answers, the search agrees with meaning.stet about what can happen.
   claim every behavior: Behavior {
-    if answers_as(behavior) { is_thorough(railroad.junction, behavior, result) }
+    if answers_as(behavior) { is_faithful(junction, behavior, result) }
   }
 
-  claim every behavior: Behavior {
-    if answers_as(behavior) { is_covered(railroad.junction, behavior, result) }
+  var found = Exploration {
+    search: Search.new(railroad.start()),
+    sightings: Map(),
+    coverage: Coverage(),
   }
 
-  // Each state that counts as examined had every event played in it.
-  claim every id in 0..result.search.examined {
-    any Railroad.play(_, state, played) returned _ {
-      state == result.search.states.key_at(id)
-        and meaning.has_every_event(railroad.junction, state.scene, played)
-    }
-  }
-
-  // No trouble goes unnoticed, and no safe step leads to a state that the search doesn't have.
-  claim if result.sightings.is_empty() {
-    every Railroad.play(_, _, _) returned steps { are_untroubled(steps) }
-  }
-
-  claim every Railroad.play(_, _, _) returned steps {
-    lead_within(railroad.junction, steps, result.search.states)
-  }
-
-  var search = Search.new(railroad.start()), sightings = Map<Trouble, Sighting>()
-  var coverage = Coverage()
-  while not search.is_finished() and max_states != search.examined and may_go_on() {
-    invariant every trouble, sighting in sightings { sighting.step.has(trouble) }
-    invariant every _, sighting in sightings { sighting.from < search.examined }
+  while not found.search.is_finished() and max_states != found.search.examined and may_go_on() {
+    invariant is_consistent(junction, found)
     invariant every behavior: Behavior {
-      if answers_as(behavior) {
-        is_thorough(railroad.junction, behavior, Exploration { search, sightings, coverage })
-      }
+      if answers_as(behavior) { is_faithful(junction, behavior, found) }
     }
 
-    invariant every behavior: Behavior {
-      if answers_as(behavior) {
-        is_covered(railroad.junction, behavior, Exploration { search, sightings, coverage })
-      }
-    }
-
-    invariant every state in search.states { state.keeps_routes_apart(railroad.junction) }
-
-    events = all_events(railroad.junction, search.next().scene)
-    steps = railroad.play(search.next(), events)
-    spec before = Exploration { search, sightings, coverage }
-    spec played = steps
-    note_troubles(edit sightings, search.examined, steps)
-    coverage.note(railroad.junction, search.next(), events, steps)
-    search.record(successors(railroad.junction, steps))
-    prove has_recorded(railroad.junction, before.search, search, played)
-    prove every behavior: Behavior {
-      if answers_as(behavior) {
-        is_thorough(railroad.junction, behavior, Exploration { search, sightings, coverage })
-      }
-    } by {
-      stays_thorough(
-        railroad.junction,
-        behavior,
-        before,
-        Exploration { search, sightings, coverage },
-        events,
-        played,
-      )
-    }
-
-    prove adds_only(railroad.junction, before.search, search, played)
-    prove every behavior: Behavior {
-      if answers_as(behavior) {
-        is_covered(railroad.junction, behavior, Exploration { search, sightings, coverage })
-      }
-    } by {
-      stays_covered(
-        railroad.junction,
-        behavior,
-        before,
-        Exploration { search, sightings, coverage },
-        events,
-        played,
-      )
-    }
+    events = all_events(railroad.junction, found.search.next().scene)
+    steps = railroad.play(found.search.next(), events)
+    spec (before, played) = (found, steps)
+    note_troubles(edit found.sightings, found.search.examined, steps)
+    found.coverage.note(railroad.junction, found.search.next(), events, steps)
+    found.search.record(successors(railroad.junction, steps))
+    proof stays_faithful(junction, before, found, events, played)
   }
 
-  Exploration { search, sightings, coverage }
+  found
 }
 
 // Nothing else holds the search to the memory limit. The other half is room for its tables to
@@ -203,20 +147,6 @@ fn may_go_on() -> Bool {
   }
 
   tasks.yield_now()
-}
-
-spec fn are_untroubled(steps: [Step?]) -> Bool {
-  every step in steps {
-    if step is some(it) { it.dangers.is_empty() and it.disagreement is none }
-  }
-}
-
-spec fn lead_within(junction: Layout, steps: [Step?], states: Set<State>) -> Bool {
-  every step in steps {
-    if step is some(it) and it.dangers.is_empty() {
-      states.has(meaning.settled(junction, it.after))
-    }
-  }
 }
 
 // States are examined nearest first, so a trouble's first sighting is by a shortest sequence. One

@@ -203,3 +203,54 @@ spec fn lies_still(
     }
   }
 }
+
+// The exploration that a survey is made from
+
+// Each state that counts as examined had every event played in it.
+spec fn played_every_event(junction: Layout, search: Search<State>) -> Bool {
+  every id in 0..search.examined {
+    any Railroad.play(_, state, played) returned _ {
+      state == search.states.key_at(id) and meaning.has_every_event(junction, state.scene, played)
+    }
+  }
+}
+
+// No safe step led to a state that the search doesn't have.
+spec fn kept_every_safe_step(junction: Layout, search: Search<State>) -> Bool {
+  every Railroad.play(_, _, _) returned steps { lead_within(junction, steps, search.states) }
+}
+
+spec fn lead_within(junction: Layout, steps: [Step?], states: Set<State>) -> Bool {
+  every step in steps {
+    if step is some(it) and it.dangers.is_empty() {
+      states.has(meaning.settled(junction, it.after))
+    }
+  }
+}
+
+spec fn played_no_trouble() -> Bool {
+  every Railroad.play(_, _, _) returned steps { are_untroubled(steps) }
+}
+
+spec fn are_untroubled(steps: [Step?]) -> Bool {
+  every step in steps {
+    if step is some(it) { it.dangers.is_empty() and it.disagreement is none }
+  }
+}
+
+// No state has two routes locked that need the same track. Each sighting is of a step that has its
+// trouble, from a state that was examined.
+spec fn is_consistent(junction: Layout, found: Exploration) -> Bool {
+  (every state in found.search.states { state.keeps_routes_apart(junction) })
+    and every trouble, sighting in found.sightings {
+      sighting.step.has(trouble) and sighting.from < found.search.examined
+    }
+}
+
+// From the states that it examined, the search has missed no state, trouble or milestone, and it
+// has made up no state or milestone. Each part has its own file in proofs/.
+spec fn is_faithful(junction: Layout, behavior: Behavior, found: Exploration) -> Bool {
+  is_thorough(junction, behavior, found)
+    and invents_no_state(junction, behavior, found.search)
+    and has_noted_milestones(junction, behavior, found)
+}

@@ -127,6 +127,43 @@ spec fn has_recorded(
     }
 }
 
+// One round of `explore` tried these events in the next state, and noted all that these steps did.
+spec fn is_round(
+  junction: Layout,
+  before: Exploration,
+  after: Exploration,
+  events: [Event],
+  steps: [Step?],
+) -> Bool {
+  id = before.search.examined
+  if id >= before.search.links.size { return false }
+  state = before.search.states.key_at(id)
+  meaning.are_events(junction, events)
+    and meaning.has_every_event(junction, state.scene, events)
+    and steps.size == events.size
+    and has_recorded(junction, before.search, after.search, steps)
+    and adds_only(junction, before.search, after.search, steps)
+    and after.coverage.has_noted(before.coverage, junction, state, events, steps)
+    and keeps_first(before.sightings, after.sightings, id)
+    and (every _, sighting in after.sightings { sighting.from <= id })
+    and every outcome in steps {
+      if outcome is some(step) { is_noted(after.sightings, step) }
+    }
+}
+
+// Each step is just what its event does in the search's next state.
+spec fn are_outcomes(
+  junction: Layout,
+  behavior: Behavior,
+  search: Search<State>,
+  events: [Event],
+  steps: [Step?],
+) -> Bool {
+  search.examined < search.links.size and steps.size == events.size and every at, event in events {
+    meaning.is_outcome(junction, behavior, search.states.key_at(search.examined), event, steps[at])
+  }
+}
+
 proof fn stays_thorough(
   junction: Layout,
   behavior: Behavior,
@@ -136,30 +173,8 @@ proof fn stays_thorough(
   steps: [Step?],
 ) {
   require is_thorough(junction, behavior, before)
-  require before.search.examined < before.search.links.size
-  require has_recorded(junction, before.search, after.search, steps), steps.size == events.size
-  require keeps_first(before.sightings, after.sightings, before.search.examined)
-  require every _, sighting in after.sightings { sighting.from <= before.search.examined }
-  require every outcome in steps {
-    if outcome is some(step) { is_noted(after.sightings, step) }
-  }
-
-  require meaning.has_every_event(
-    junction,
-    before.search.states.key_at(before.search.examined).scene,
-    events,
-  )
-
-  require every at, event in events {
-    meaning.is_outcome(
-      junction,
-      behavior,
-      before.search.states.key_at(before.search.examined),
-      event,
-      steps[at],
-    )
-  }
-
+  require is_round(junction, before, after, events, steps)
+  require are_outcomes(junction, behavior, before.search, events, steps)
   claim is_thorough(junction, behavior, after)
 
   prove every state: State {
@@ -175,6 +190,26 @@ proof fn stays_thorough(
   }
 
   prove is_examined(junction, behavior, after, before.search.examined)
+}
+
+proof fn stays_faithful(
+  junction: Layout,
+  before: Exploration,
+  after: Exploration,
+  events: [Event],
+  steps: [Step?],
+) {
+  require is_round(junction, before, after, events, steps)
+  claim every behavior: Behavior {
+    if is_faithful(junction, behavior, before)
+        and are_outcomes(junction, behavior, before.search, events, steps) {
+      is_faithful(junction, behavior, after)
+    }
+  } by {
+    stays_thorough(junction, behavior, before, after, events, steps)
+    still_invents_no_state(junction, behavior, before, after, events, steps)
+    still_notes_milestones(junction, behavior, before, after, events, steps)
+  }
 }
 
 // A finding's sequence is one event longer than the way to the state where it was first seen.
@@ -314,9 +349,7 @@ proof fn survey_is_right(junction: Layout, found: Exploration, findings: [Findin
   }
 
   claim every behavior: Behavior {
-    if is_thorough(junction, behavior, found)
-        and is_covered(junction, behavior, found)
-        and found.search.is_finished() {
+    if is_faithful(junction, behavior, found) and found.search.is_finished() {
       is_exact(junction, behavior, found.coverage)
     }
   } by {
