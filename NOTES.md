@@ -32,10 +32,8 @@
   met it under that set first, by a sequence that is no longer.
 - No sequence is explored or replayed past a danger. A replay goes on past a refusal or a
   disagreement, and exits with 1 if any of its sequences has a trouble.
-- A search that found trouble and was cut short is FAILED, and also says that it's unfinished.
-- A layout with neither a train nor an entry, or with trains that start in each other's way, is
-  refused. So is a section that forks more than once. A route that doesn't match the track is
-  accepted, and then checked.
+- A layout whose trains start in each other's way is refused. So is a section that forks more than
+  once. A route that doesn't match the track is accepted, and then checked.
 - Where a signal stands at an exit, the mistake is in the signal's line. Where a train has an
   arrival's name, listed or numbered, it's in the train's line. Where two entries list a name, it's
   in the later line.
