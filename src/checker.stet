@@ -120,6 +120,8 @@ fn explore(railroad: Railroad, max_states: Size?) -> Exploration {
 
   while not found.search.is_finished() and max_states != found.search.examined and may_go_on() {
     invariant is_consistent(junction, found)
+
+    // `stays_faithful` carries this from each round to the next.
     invariant every behavior: Behavior {
       if answers_as(behavior) { is_faithful(junction, behavior, found) }
     }

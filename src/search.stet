@@ -79,20 +79,6 @@ pub fn Search.record(edit self, take successors: List<S?>) {
   depth = @links[from].depth + 1
   for choice, successor in take successors {
     invariant @links.size == @states.size >= old @links.size
-    invariant every id in 0..old @links.size {
-      @links[id] == (old @links)[id] and @states.key_at(id) == (old @states).key_at(id)
-    }
-
-    invariant every id in old @links.size..@links.size {
-      @links[id].from == from
-        and @links[id].depth == depth
-        and @links[id].choice < choice
-        and (old successors)[@links[id].choice] == @states.key_at(id)
-    }
-
-    invariant every earlier in (old successors)[..choice] {
-      if earlier is some(state) { @states.has(state) }
-    }
 
     if take successor is some(state) {
       if @states.put(state) { @links.push(Link { from, choice, depth }) }

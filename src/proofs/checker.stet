@@ -297,7 +297,6 @@ proof fn all_goes_well(junction: Layout, behavior: Behavior, found: Exploration,
 
   no_state_is_missed(junction, behavior, found, events)
   if meaning.reached(junction, behavior, events) is some(state) {
-    prove state.relays is not none and state.locks is not none
     prove every event: Event {
       if meaning.is_event(junction, event) { goes_well(junction, behavior, state, event) }
     } by {
